@@ -1,0 +1,20 @@
+# Notes
+
+## Open questions about the spec
+- **What may a lookup say while an edit of that name is in progress?** The spec only speaks of
+  completed deletions. Here it gives either the old answer or the new one, and two lookups in a row
+  may give the new one and then the old. Ruling that out would make every reader a writer too.
+- **May the editor give up on an edit?** The spec has no transactions, so a write that has reached
+  one office can't be taken back. Here an edit stays in progress until a majority has stored it, and
+  other edits are refused meanwhile.
+- **What does an outage destroy?** Here, nothing. An office comes back with the directory that it
+  had. The editor never loses its count of edits or its edit in progress.
+
+## Rules that must always hold
+1. Once a clause's deletion is complete, no lookup finds it until it's added again, whichever
+   offices missed the deletion.
+2. Deleting a clause never hides another, and never brings back its older wording.
+3. A listing with no edit in progress gives exactly the live names, in order.
+4. An office that stores a deletion keeps nothing under the deleted name.
+5. Nothing is answered, and no edit is complete, without a majority of the offices.
+6. While a majority can be reached, every edit, lookup and listing finishes.
