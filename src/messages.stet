@@ -1,0 +1,26 @@
+// What the nodes say to each other. A client sends requests to offices, which only ever reply.
+import ./directory { Entry, Gap, Place, Version }
+
+// Offices are numbered from 0.
+pub type OfficeId = Size
+pub type ReaderId = Size
+
+// No two edits or reads share a Client. So any reply that's addressed to one was made after it
+// began, and a late reply to an earlier one can't be mistaken for it.
+pub type Client = editor(Version) | reader(ReaderId)
+
+// An addition writes an entry, and a deletion writes a gap.
+pub type Write = entry(Entry) | gap(Gap)
+
+pub type Request = gap_at(Place) | store(Write)
+pub type Reply = gap(Gap) | stored
+pub type Body = request(Request) | reply(Reply)
+
+pub data Message { client: Client, office: OfficeId, body: Body }
+
+pub fn Write.version(self) -> Version {
+  match self {
+    :entry(entry) => entry.version
+    :gap(gap) => gap.version
+  }
+}

@@ -1,0 +1,35 @@
+import ./directory { Entry, Gap }
+
+fn addition(version: Version) -> Request {
+  :store(:entry(Entry { name: "m", wording: "x", version }))
+}
+
+fn empty_gap(version: Version) -> Gap { Gap { below: none, version, above: none } }
+
+test "an office replies with the gap that a deletion left" {
+  var office = Office.new()
+  expect office.handle(addition(1)) == :stored
+  expect office.handle(:store(:gap(empty_gap(2)))) == :stored
+  expect office.handle(:gap_at(:before("m"))) == :gap(empty_gap(2))
+}
+
+test "a late addition doesn't undo a deletion" {
+  var office = Office.new()
+  _ = office.handle(:store(:gap(empty_gap(2))))
+  expect office.handle(addition(1)) is none
+  expect office.directory.entries.is_empty()
+}
+
+test "a late deletion doesn't undo an addition" {
+  var office = Office.new()
+  _ = office.handle(addition(3))
+  expect office.handle(:store(:gap(empty_gap(2)))) is none
+  expect office.directory.entries.size == 1
+}
+
+test "a repeated write is acknowledged again, in case the first reply was lost" {
+  var office = Office.new()
+  _ = office.handle(addition(1))
+  expect office.handle(addition(1)) == :stored
+  expect office.directory.entries.size == 1
+}
