@@ -1,0 +1,94 @@
+// One majority read: a client asks each office for its gap at one place, and the highest version
+// wins. Any two majorities share an office, so some reply knows of each completed edit.
+import ./directory { Entry, Gap, Name, Place, Vote }
+import ./messages { Client, Message, OfficeId }
+
+pub type Side = below | above
+
+// The nearest name that any reply has on one side. A ghost is an entry that a newer gap outvotes,
+// and is left in an office that missed its deletion.
+pub type Finding = live(Entry) | ghost(Name) | end
+
+pub type Poll { pub readonly place: Place, pub readonly replies: List<Gap?> }
+
+pub fn is_majority(count: Size, office_count: Size) -> Bool { 2 * count > office_count }
+
+pub fn Poll.new(place: Place, office_count: Size) -> Poll {
+  Poll { place, replies: List.filled(office_count, none) }
+}
+
+// The poll that continues a search on the far side of `name`.
+pub fn Poll.past(self, name: Name, side: Side) -> Poll {
+  place: Place = match side {
+    :below => :before(name)
+    :above => :after(name)
+  }
+
+  Poll.new(place, @replies.size)
+}
+
+// The requests for the offices that haven't replied yet.
+pub fn Poll.requests(self, client: Client) -> List<Message> {
+  var requests = List<Message>()
+  for office, reply in @replies {
+    if reply is none {
+      requests.push(Message { client, office, body: :request(:gap_at(@place)) })
+    }
+  }
+
+  requests
+}
+
+// A late reply to the same client's earlier poll counts only if its gap spans this place too.
+pub fn Poll.record(edit self, office: OfficeId, gap: Gap) {
+  if gap.spans(@place) { @replies[office] = gap }
+}
+
+pub fn Poll.has_majority(self) -> Bool {
+  is_majority(@replies.count(reply => reply is not none), @replies.size)
+}
+
+// The newest vote on a name that every reply speaks for.
+pub fn Poll.winner(self, name: Name) -> Vote {
+  var newest = Vote { version: 0, wording: none }
+  for reply in @replies {
+    gap = reply else continue
+    vote = gap.vote(name) else panic("the name is beyond a reply's gap")
+    if vote.version > newest.version { newest = vote }
+  }
+
+  newest
+}
+
+// No reply's gap ends before the nearest name, so the same replies are enough to vote on it.
+pub fn Poll.nearest(self, side: Side) -> Finding {
+  name = @nearest_name(side) else return :end
+  vote = @winner(name)
+  wording = vote.wording else return :ghost(name)
+  :live(Entry { name, wording, version: vote.version })
+}
+
+fn Poll.nearest_name(self, side: Side) -> Name? {
+  var nearest: Name? = none
+  for reply in @replies {
+    gap = reply else continue
+    entry = end_of(gap, side) else continue
+    if nearest is not some(name) or is_nearer(entry.name, name, side) { nearest = entry.name }
+  }
+
+  nearest
+}
+
+fn end_of(gap: Gap, side: Side) -> Entry? {
+  match side {
+    :below => gap.below
+    :above => gap.above
+  }
+}
+
+fn is_nearer(name: Name, other: Name, side: Side) -> Bool {
+  match side {
+    :below => name > other
+    :above => name < other
+  }
+}
