@@ -1,0 +1,49 @@
+// The rules that a reader, such as the contract generator, follows for one lookup or listing.
+import ./directory { Gap, Name, Vote }
+import ./messages { Client, Message, OfficeId }
+import ./poll { Poll }
+
+pub type Query = lookup(Name) | listing
+pub type Answer = clause(Vote) | names(List<Name>)
+
+// A lookup takes one poll. A listing walks up from the start, with a poll for each entry it meets.
+pub type Reader {
+  pub readonly query: Query,
+  pub readonly poll: Poll,
+  pub readonly live_names: List<Name> = [],
+  pub readonly decided: List<Poll> = [],  // Kept to show the versions behind the answer.
+}
+
+// What a reply led to. After `next_poll` there are new requests to send.
+pub type Progress = waiting | next_poll | answered(Answer)
+
+pub fn Reader.new(query: Query, office_count: Size) -> Reader {
+  poll = match query {
+    :lookup(name) => Poll.new(:before(name), office_count)
+    :listing => Poll.new(:start, office_count)
+  }
+
+  Reader { query, poll }
+}
+
+// The requests that still lack a reply. It's safe to send them any number of times.
+pub fn Reader.requests(self, client: Client) -> List<Message> { @poll.requests(client) }
+
+pub fn Reader.receive(edit self, office: OfficeId, gap: Gap) -> Progress {
+  @poll.record(office, gap)
+  if not @poll.has_majority() { return :waiting }
+
+  @decided.push(@poll)
+  if @query is :lookup(name) { return :answered(:clause(@poll.winner(name))) }
+
+  match @poll.nearest(:above) {
+    :live(entry) => {
+      @live_names.push(entry.name)
+      @poll = @poll.past(entry.name, :above)
+    }
+    :ghost(name) => @poll = @poll.past(name, :above)
+    :end => return :answered(:names(@live_names))
+  }
+
+  :next_poll
+}
