@@ -1,0 +1,69 @@
+// A simulated network between the clients and the offices. It delivers messages in a random order,
+// and the same seed always gives the same run.
+import random
+import ./messages { Message, OfficeId }
+
+// How an office can be reached.
+pub type Link =
+  | up
+  | down       // Its messages are lost.
+  | slow       // Its messages are held until the link changes.
+  | read_only  // Writes to it are lost.
+
+// A fault that always happened would keep a run from ending.
+pub type Percent = Int where 0 <= it <= 99
+
+pub data Faults { seed: Int = 1, loss: Percent = 0, repeats: Percent = 0 }
+pub data Traffic { delivered: Size = 0, lost: Size = 0, repeated: Size = 0 }
+
+pub type Network {
+  faults: Faults,
+  rng: random.Rng,
+  pub readonly links: List<Link>,
+  pub readonly moving: List<Message> = [],
+  pub readonly held: List<Message> = [],
+  pub readonly traffic: Traffic = Traffic {},
+}
+
+pub fn Network.new(office_count: Size, faults: Faults) -> Network {
+  Network { faults, rng: random.new(faults.seed), links: List.filled(office_count, Link.up) }
+}
+
+pub fn Network.send(edit self, take messages: List<Message>) { @moving.append(messages) }
+
+pub fn Network.set_link(edit self, office: OfficeId, link: Link) {
+  @links[office] = link
+  @moving.append(@held.filter(message => message.office == office))
+  @held.retain(message => message.office != office)
+}
+
+// True if the message would get through now, given enough tries.
+pub fn Network.can_carry(self, message: Message) -> Bool {
+  match @links[message.office] {
+    :up => true
+    :down | :slow => false
+    :read_only => message.body is not :request(:store(_))
+  }
+}
+
+// Returns the next message to arrive, or none once the network is quiet.
+pub fn Network.receive(edit self) -> Message? {
+  while not @moving.is_empty() {
+    message = @moving.swap_remove(@rng.below(@moving.size))
+    if @links[message.office] is :slow {
+      @held.push(message)
+    } else if not @can_carry(message) or @rng.below(100) < @faults.loss {
+      @traffic.lost += 1
+    } else {
+      if @rng.below(100) < @faults.repeats {
+        @moving.push(message)
+        @traffic.repeated += 1
+      }
+
+      @traffic.delivered += 1
+      return message
+    }
+  }
+
+  none
+}
