@@ -1,0 +1,102 @@
+import ./directory { Name }
+
+type Letter = a | b | c | d
+type OfficeCount = Size where 1 <= it <= 5
+type Rate = Int where 0 <= it <= 60
+type Action = add(Letter) | delete(Letter) | set_link(office: u8, Link)
+
+// The library as its users see it: what's complete, and what the edit in progress will make of it.
+type Model { links: List<Link>, library: Map<Name, Text> = Map(), pending: Map<Name, Text>? = none }
+
+fn Model.can_read(self) -> Bool {
+  @links.count(link => link is :up | :read_only) > @links.size / 2
+}
+
+fn Model.must_complete(self) -> Bool { @links.count(link => link is :up) > @links.size / 2 }
+
+// Offices can store a write one at a time, so an edit may also complete with few of them up.
+fn Model.note(edit self, job: Job?) {
+  if job is not none {
+    @library = @pending.take() else panic("no edit was in progress")
+  }
+
+  if @must_complete() { expect @pending is none }
+}
+
+fn Model.try_edit(edit self, edit simulation: Simulation, change: Edit) {
+  if @pending is not none {
+    expect simulation.make_edit(change) fails _
+    return
+  }
+
+  var next = @library
+  match change {
+    :add(name, wording) => next[name] = wording
+    :delete(name) => _ = next.swap_remove(name)
+  }
+
+  @pending = next
+  job = simulation.make_edit(change)
+  expect (job is not none) == @must_complete()
+  @note(job)
+}
+
+fn Model.check_reads(self, edit simulation: Simulation) {
+  allowed = [@library, @pending else @library]
+  listings = allowed.map(library => Answer.names(library.keys().sorted()))
+  listing = simulation.ask(:listing).answer
+  if listing is some(answer) { expect listings.has(answer) }
+  expect (listing is not none) == @can_read()
+
+  for letter in Letter.all {
+    match simulation.ask(:lookup(letter.name)).answer {
+      some(:clause(vote)) => {
+        expect @can_read() and allowed.any(library => library.get(letter.name) == vote.wording)
+      }
+      some(:names(_)) => panic("the wrong kind of answer")
+      none => expect not @can_read()
+    }
+  }
+}
+
+test "the simulation agrees with a plain map after every action" (
+  office_count: OfficeCount,
+  seed: Int,
+  loss: Rate,
+  repeats: Rate,
+  actions: List<Action>,
+) {
+  var simulation = Simulation.new(office_count, Faults { seed, loss, repeats })
+  var model = Model { links: List.filled(office_count, Link.up) }
+  for at, action in actions {
+    match action {
+      :add(letter) => model.try_edit(edit simulation, :add(letter.name, "wording {at}"))
+      :delete(letter) => model.try_edit(edit simulation, :delete(letter.name))
+      :set_link(number, link) => {
+        office = Int(number) % office_count
+        model.links[office] = link
+        model.note(simulation.set_link(office, link))
+      }
+    }
+
+    model.check_reads(edit simulation)
+  }
+}
+
+test "an edit and a read finish even when almost every message is lost or repeated" {
+  var simulation = Simulation.new(3, Faults { loss: each(0, 99), repeats: each(0, 99) })
+  expect simulation.make_edit(:add("m", "x")) is not none
+  expect simulation.ask(:listing).answer == :names(["m"])
+}
+
+test "writes that were held up arrive in any order without harm" (seed: Int) {
+  var simulation = Simulation.new(3, Faults { seed })
+  _ = simulation.set_link(2, :slow)
+  for change in [Edit.add("m", "first"), :delete("m"), :add("m", "second"), :delete("m")] {
+    expect simulation.make_edit(change) is not none
+  }
+
+  _ = simulation.set_link(2, :up)
+  expect simulation.cluster.offices[2].directory.entries.is_empty()
+  expect simulation.cluster.offices[2].directory.gap_versions == [4]
+}
