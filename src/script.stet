@@ -1,0 +1,92 @@
+// Reads a script, which has one command on each line.
+import ./editor { Edit }
+import ./messages { OfficeId }
+import ./network { Link }
+import ./reader { Query }
+
+pub type Command = change(Edit) | ask(Query) | set_link(OfficeId, Link) | show
+
+pub data Step { text: Text, command: Command }
+pub data Script { offices: List<Text>, steps: List<Step> }
+
+pub type Problem =
+  | unknown_command(Text)
+  | usage(Text)
+  | unknown_office(Text)
+  | repeated_office(Text)
+  | late_offices
+
+pub data Invalid { line_number: Size, problem: Problem }
+
+const default_offices: List<Text> = ["london", "paris", "tokyo"]
+
+pub fn Invalid.message(self) -> Text {
+  reason = match @problem {
+    :unknown_command(word) => "there's no command called {word}"
+    :usage(form) => "expected `{form}`"
+    :unknown_office(name) => "there's no office called {name}"
+    :repeated_office(name) => "two offices are called {name}"
+    :late_offices => "`offices` can only be the first command"
+  }
+
+  "line {@line_number}: {reason}"
+}
+
+pub fn parse(text: Str) -> Script {
+  var script = Script { offices: default_offices, steps: [] }, is_first = true
+  for at, line in text.lines() {
+    words: List<Text> = line.words().map(word => "{word}")
+    if words.is_empty() or words[0].starts_with("#") { continue }
+
+    script.add_line(words, is_first) catch problem { fail Invalid { line_number: at + 1, problem } }
+    is_first = false
+  }
+
+  script
+}
+
+fn Script.add_line(edit self, words: [Text], is_first: Bool) {
+  if words[0] == "offices" {
+    if not is_first { fail Problem.late_offices }
+    @offices = parse_offices(words[1..])
+  } else {
+    command = parse_command(words[0], words[1..], @offices)
+    @steps.push(Step { text: words.join(" "), command })
+  }
+}
+
+fn parse_offices(names: [Text]) -> List<Text> {
+  if names.is_empty() { fail Problem.usage("offices NAME...") }
+  for at, name in names {
+    if names[..at].has(name) { fail Problem.repeated_office(name) }
+  }
+
+  copy names
+}
+
+fn parse_command(verb: Str, operands: [Text], offices: [Text]) -> Command {
+  if link_named(verb) is some(link) {
+    [name] = operands else fail Problem.usage("{verb} OFFICE")
+    return :set_link(offices.find(name) else fail Problem.unknown_office(name), link)
+  }
+
+  match (verb, operands) {
+    ("add", [name, _, ..]) => :change(:add(name, operands[1..].join(" ")))
+    ("add", _) => fail Problem.usage("add NAME WORDING")
+    ("delete", [name]) => :change(:delete(name))
+    ("lookup", [name]) => :ask(:lookup(name))
+    ("delete" | "lookup", _) => fail Problem.usage("{verb} NAME")
+    ("list", []) => :ask(:listing)
+    ("show", []) => :show
+    ("list" | "show", _) => fail Problem.usage(verb)
+    else => fail Problem.unknown_command(verb)
+  }
+}
+
+table link_named(verb: Str) -> Link? {
+  "up"        => :up
+  "down"      => :down
+  "slow"      => :slow
+  "read-only" => :read_only
+  else        => none
+}
