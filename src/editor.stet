@@ -1,7 +1,7 @@
 // The rules that the editor follows. It makes one edit at a time, and numbers them from 1.
 import ./directory { Entry, Gap, Name, Version }
 import ./messages { Client, Message, OfficeId, Reply, Write }
-import ./poll { Poll, Side, is_majority }
+import ./poll { Poll, is_majority }
 
 // Adding a name that's already live replaces its wording.
 pub type Edit = add(Name, Text) | delete(Name)
@@ -47,7 +47,7 @@ pub fn Editor.begin(edit self, change: Edit) {
   version = @completed + 1
   stage = match change {
     :add(name, wording) => start_writing(:entry(Entry { name, wording, version }), @office_count)
-    :delete(name) => Stage.finding_above(Poll.new(:before(name), @office_count))
+    :delete(name) => Stage.finding_above(Poll.new(:before(name), :above, @office_count))
   }
 
   @job = Job { change, version, stage }
@@ -119,11 +119,11 @@ fn Job.receive_gap(edit self, office: OfficeId, gap: Gap) -> Bool {
 // Moves a deletion on from a poll that has a majority.
 fn next_stage(stage: Stage, name: Name, version: Version) -> Stage {
   match stage {
-    :finding_above(poll) => match search(poll, :above, name) {
+    :finding_above(poll) => match search(poll, name) {
       :keep_looking(next) => :finding_above(next)
-      :neighbor(above) => :finding_below(poll.past(name, :below), above)
+      :neighbor(above) => :finding_below(Poll.new(:before(name), :below, poll.replies.size), above)
     }
-    :finding_below(poll, above) => match search(poll, :below, name) {
+    :finding_below(poll, above) => match search(poll, name) {
       :keep_looking(next) => :finding_below(next, above)
       :neighbor(below) => start_writing(:gap(Gap { below, version, above }), poll.replies.size)
     }
@@ -134,11 +134,11 @@ fn next_stage(stage: Stage, name: Name, version: Version) -> Stage {
 type Search = keep_looking(Poll) | neighbor(Entry?)
 
 // A true neighbor is live, so the search passes over ghosts, and the name that's being deleted.
-fn search(poll: Poll, side: Side, deleted: Name) -> Search {
-  match poll.nearest(side) {
+fn search(poll: Poll, deleted: Name) -> Search {
+  match poll.nearest() {
     :live(entry) if entry.name != deleted => :neighbor(entry)
-    :live(_) => :keep_looking(poll.past(deleted, side))
-    :ghost(name) => :keep_looking(poll.past(name, side))
+    :live(_) => :keep_looking(poll.past(deleted))
+    :ghost(name) => :keep_looking(poll.past(name))
     :end => :neighbor(none)
   }
 }

@@ -5,26 +5,30 @@ import ./messages { Client, Message, OfficeId }
 
 pub type Side = below | above
 
-// The nearest name that any reply has on one side. A ghost is an entry that a newer gap outvotes,
-// and is left in an office that missed its deletion.
+// The nearest name that any reply has on a poll's side. A ghost is an entry that a newer gap
+// outvotes, and is left in an office that missed its deletion.
 pub type Finding = live(Entry) | ghost(Name) | end
 
-pub type Poll { pub readonly place: Place, pub readonly replies: List<Gap?> }
+pub type Poll {
+  pub readonly place: Place,
+  pub readonly side: Side,  // Which way it looks from that place.
+  pub readonly replies: List<Gap?>,
+}
 
 pub fn is_majority(count: Size, office_count: Size) -> Bool { 2 * count > office_count }
 
-pub fn Poll.new(place: Place, office_count: Size) -> Poll {
-  Poll { place, replies: List.filled(office_count, none) }
+pub fn Poll.new(place: Place, side: Side, office_count: Size) -> Poll {
+  Poll { place, side, replies: List.filled(office_count, none) }
 }
 
 // The poll that continues a search on the far side of `name`.
-pub fn Poll.past(self, name: Name, side: Side) -> Poll {
-  place: Place = match side {
+pub fn Poll.past(self, name: Name) -> Poll {
+  place: Place = match @side {
     :below => :before(name)
     :above => :after(name)
   }
 
-  Poll.new(place, @replies.size)
+  Poll.new(place, @side, @replies.size)
 }
 
 // The requests for the offices that haven't replied yet.
@@ -61,19 +65,19 @@ pub fn Poll.winner(self, name: Name) -> Vote {
 }
 
 // No reply's gap ends before the nearest name, so the same replies are enough to vote on it.
-pub fn Poll.nearest(self, side: Side) -> Finding {
-  name = @nearest_name(side) else return :end
+pub fn Poll.nearest(self) -> Finding {
+  name = @nearest_name() else return :end
   vote = @winner(name)
   wording = vote.wording else return :ghost(name)
   :live(Entry { name, wording, version: vote.version })
 }
 
-fn Poll.nearest_name(self, side: Side) -> Name? {
+fn Poll.nearest_name(self) -> Name? {
   var nearest: Name? = none
   for reply in @replies {
     gap = reply else continue
-    entry = end_of(gap, side) else continue
-    if nearest is not some(name) or is_nearer(entry.name, name, side) { nearest = entry.name }
+    entry = end_of(gap, @side) else continue
+    if nearest is not some(name) or is_nearer(entry.name, name, @side) { nearest = entry.name }
   }
 
   nearest

@@ -19,8 +19,8 @@ pub type Progress = waiting | next_poll | answered(Answer)
 
 pub fn Reader.new(query: Query, office_count: Size) -> Reader {
   poll = match query {
-    :lookup(name) => Poll.new(:before(name), office_count)
-    :listing => Poll.new(:start, office_count)
+    :lookup(name) => Poll.new(:before(name), :above, office_count)
+    :listing => Poll.new(:start, :above, office_count)
   }
 
   Reader { query, poll }
@@ -36,12 +36,12 @@ pub fn Reader.receive(edit self, office: OfficeId, gap: Gap) -> Progress {
   @decided.push(@poll)
   if @query is :lookup(name) { return :answered(:clause(@poll.winner(name))) }
 
-  match @poll.nearest(:above) {
+  match @poll.nearest() {
     :live(entry) => {
       @live_names.push(entry.name)
-      @poll = @poll.past(entry.name, :above)
+      @poll = @poll.past(entry.name)
     }
-    :ghost(name) => @poll = @poll.past(name, :above)
+    :ghost(name) => @poll = @poll.past(name)
     :end => return :answered(:names(@live_names))
   }
 
