@@ -1,0 +1,154 @@
+// Describes what happened, with the versions behind it. Each function returns lines of text.
+import unicode
+import ./directory { Directory, Gap, Name }
+import ./editor { Edit, Job }
+import ./messages { Write }
+import ./network { Link, Traffic }
+import ./poll { Poll }
+import ./simulation { Reading, Simulation }
+
+pub fn of_reading(reading: Reading, offices: [Text]) -> List<Text> {
+  reader = reading.reader
+  match (reader.query, reading.answer) {
+    (_, none) => ["no answer: {replies_so_far(reader.poll, offices)}"]
+    (:lookup(name), some(:clause(vote))) => {
+      verdict = if vote.wording is some(wording) {
+        "live at v{vote.version}: {wording}"
+      } else {
+        "absent at v{vote.version}"
+      }
+
+      ["{name} is {verdict}"] + vote_table([name_row(reader.poll, name)], offices)
+    }
+    (:listing, some(:names(names))) => {
+      count = names.size.with_noun("clause", "clauses")
+      headline = if names.is_empty() { count } else { "{count}: {names.join(" ")}" }
+      [headline] + vote_table(reader.decided.map(poll => search_row(poll)), offices)
+    }
+    else => panic("an answer is of the same kind as its query")
+  }
+}
+
+pub fn of_complete_edit(job: Job, offices: [Text]) -> List<Text> {
+  headline = "{title(job)} is complete: {state_of(job, offices)}"
+  :delete(name) = job.change else return [headline]
+
+  // The two searches are shown as one table, in order of name.
+  below = job.decided.filter(poll => poll.side is :below).reversed()
+  above = job.decided.filter(poll => poll.side is :above)
+  var lines = [headline] + vote_table((below + above).map(poll => search_row(poll)), offices)
+  if above[0].winner(name).wording is none { lines.push("{name} was already absent") }
+  lines
+}
+
+pub fn of_edit_in_progress(job: Job, offices: [Text]) -> Text {
+  "{title(job)} is in progress: {state_of(job, offices)}"
+}
+
+pub fn of_refusal(in_progress: Job) -> Text { "refused: {title(in_progress)} is still in progress" }
+
+pub fn of_offices(simulation: Simulation, offices: [Text]) -> List<Text> {
+  var rows = List<List<Text>>()
+  for id, office in simulation.cluster.offices {
+    rows.push([offices[id], link_word(simulation.network.links[id]), contents(office.directory)])
+  }
+
+  indented_table(rows)
+}
+
+pub fn of_traffic(traffic: Traffic, held: Size) -> Text {
+  "messages: {traffic.delivered} delivered, {traffic.repeated} of them repeats, "
+    + "{traffic.lost} lost, {held} still held"
+}
+
+fn title(job: Job) -> Text {
+  match job.change {
+    :add(name, _) => "v{job.version} (add {name})"
+    :delete(name) => "v{job.version} (delete {name})"
+  }
+}
+
+fn state_of(job: Job, offices: [Text]) -> Text {
+  match job.stage {
+    :finding_above(poll) | :finding_below(poll, _) => {
+      "looking for neighbors, but {replies_so_far(poll, offices)}"
+    }
+    :writing(write, stored_by) => "{chosen(offices, stored_by)} stored {written(write)}"
+  }
+}
+
+fn replies_so_far(poll: Poll, offices: [Text]) -> Text {
+  replied = chosen(offices, poll.replies.map(reply => reply is not none))
+  "{replied} replied, which isn't a majority of {offices.size}"
+}
+
+fn chosen(offices: [Text], is_chosen: [Bool]) -> Text {
+  var names = List<Text>()
+  for id, name in offices {
+    if is_chosen[id] { names.push(name) }
+  }
+
+  match names {
+    [] => "no office"
+    [only] => only
+    else => "{names[..names.size - 1].join(", ")} and {names[names.size - 1]}"
+  }
+}
+
+fn written(write: Write) -> Text {
+  :gap(gap) = write else return "the entry"
+  low = gap.below?.name else "the start"
+  high = gap.above?.name else "the end"
+  "a gap from {low} to {high}"
+}
+
+// A row of a table of votes has a name, the verdict on it, and then a cell for each office.
+fn name_row(poll: Poll, name: Name) -> List<Text> {
+  verdict = if poll.winner(name).wording is none { "absent" } else { "live" }
+  [name, verdict] + cells(poll, gap => vote_cell(gap, name))
+}
+
+fn search_row(poll: Poll) -> List<Text> {
+  match poll.nearest() {
+    :live(entry) => name_row(poll, entry.name)
+    :ghost(name) => name_row(poll, name)
+    :end => {
+      edge = if poll.side is :below { "(start)" } else { "(end)" }
+      ["{edge}", ""] + cells(poll, gap => "gap v{gap.version}")
+    }
+  }
+}
+
+fn cells(poll: Poll, describe: fn(Gap) -> Text) -> List<Text> {
+  poll.replies.map(reply => if reply is some(gap) { describe(gap) } else { "-" })
+}
+
+fn vote_cell(gap: Gap, name: Name) -> Text {
+  vote = gap.vote(name) else panic("every reply speaks for the name that its poll decided")
+  if vote.wording is none { "gap v{vote.version}" } else { "entry v{vote.version}" }
+}
+
+fn vote_table(rows: [List<Text>], offices: [Text]) -> List<Text> {
+  margin: List<Text> = ["", ""]
+  indented_table([margin + offices] + rows)
+}
+
+fn indented_table(rows: [List<Text>]) -> List<Text> {
+  unicode.format_table(rows, []).lines().map(line => "  {line}")
+}
+
+fn contents(directory: Directory) -> Text {
+  var text = "(v{directory.gap_versions[0]})"
+  for at, entry in directory.entries {
+    text.add(" {entry.name}:v{entry.version} (v{directory.gap_versions[at + 1]})")
+  }
+
+  text
+}
+
+table link_word(link: Link) -> Text {
+  :up        => "up"
+  :down      => "down"
+  :slow      => "slow"
+  :read_only => "read-only"
+}
