@@ -29,7 +29,7 @@ pub type Editor {
 // What a reply led to. After `next_stage` there are new requests to send.
 pub type Progress = waiting | next_stage | complete(Job)
 
-pub data Busy {}
+pub data Busy { in_progress: Job }
 
 pub fn Edit.name(self) -> Name {
   match self {
@@ -42,7 +42,7 @@ pub fn Editor.new(office_count: Size) -> Editor { Editor { office_count } }
 // The next edit has to wait, since a deletion could mistake its neighbors if a write were half
 // done.
 pub fn Editor.begin(edit self, change: Edit) {
-  if @job is not none { fail Busy {} }
+  if @job is some(in_progress) { fail Busy { in_progress } }
 
   version = @completed + 1
   stage = match change {

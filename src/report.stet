@@ -36,7 +36,8 @@ pub fn of_complete_edit(job: Job, offices: [Text]) -> List<Text> {
   // The two searches are shown as one table, in order of name.
   below = job.decided.filter(poll => poll.side is :below).reversed()
   above = job.decided.filter(poll => poll.side is :above)
-  var lines = [headline] + vote_table((below + above).map(poll => search_row(poll)), offices)
+  var lines: List<Text> = [headline, "the votes before it wrote:"]
+  lines.append(vote_table((below + above).map(poll => search_row(poll)), offices))
   if above[0].winner(name).wording is none { lines.push("{name} was already absent") }
   lines
 }
@@ -57,7 +58,7 @@ pub fn of_offices(simulation: Simulation, offices: [Text]) -> List<Text> {
 }
 
 pub fn of_traffic(traffic: Traffic, held: Size) -> Text {
-  "messages: {traffic.delivered} delivered, {traffic.repeated} of them repeats, "
+  "messages: {traffic.delivered} delivered, {traffic.repeated} repeated, "
     + "{traffic.lost} lost, {held} still held"
 }
 
@@ -73,7 +74,7 @@ fn state_of(job: Job, offices: [Text]) -> Text {
     :finding_above(poll) | :finding_below(poll, _) => {
       "looking for neighbors, but {replies_so_far(poll, offices)}"
     }
-    :writing(write, stored_by) => "{chosen(offices, stored_by)} stored {written(write)}"
+    :writing(write, stored_by) => "{chosen(offices, stored_by)} confirmed {written(write)}"
   }
 }
 

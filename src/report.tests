@@ -39,7 +39,8 @@ test "a deletion shows its search in order of name" {
   var simulation = with_a_ghost()
   job = simulation.make_edit(:delete("t")) else panic("a majority is up")
   expect of_complete_edit(job, three).join("\n") == """
-    v5 (delete t) is complete: A and C stored a gap from c to the end
+    v5 (delete t) is complete: A and C confirmed a gap from c to the end
+    the votes before it wrote:
                      A         B  C
       c      live    entry v1  -  entry v1
       m      absent  entry v2  -  gap v4

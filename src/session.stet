@@ -1,0 +1,49 @@
+// Plays a script on a new simulation, and writes the transcript.
+import printf
+import ./editor { Job }
+import ./network { Faults }
+import ./report
+import ./script { Command, Script }
+import ./simulation { Simulation }
+
+pub fn play<E>(script: Script, faults: Faults, write: fn([u8]) fails E) {
+  var simulation = Simulation.new(script.offices.size, faults)
+  for step in script.steps {
+    write(printable(["> {step.text}"] + run(edit simulation, step.command, script.offices)))
+  }
+
+  write(printable(summary(simulation, script.offices)))
+}
+
+fn run(edit simulation: Simulation, command: Command, offices: [Text]) -> List<Text> {
+  match command {
+    :change(change) => {
+      completed = simulation.make_edit(change) catch busy {
+        return [report.of_refusal(busy.in_progress)]
+      }
+
+      edit_status(completed, simulation, offices)
+    }
+    :set_link(office, link) => edit_status(simulation.set_link(office, link), simulation, offices)
+    :ask(query) => report.of_reading(simulation.ask(query), offices)
+    :show => report.of_offices(simulation, offices)
+  }
+}
+
+// Describes the edit that has just completed, or else the one in progress, if there is either.
+fn edit_status(completed: Job?, simulation: Simulation, offices: [Text]) -> List<Text> {
+  if completed is some(job) { return report.of_complete_edit(job, offices) }
+  in_progress = simulation.cluster.editor.job else return []
+  [report.of_edit_in_progress(in_progress, offices)]
+}
+
+fn summary(simulation: Simulation, offices: [Text]) -> List<Text> {
+  var lines: List<Text> = [""]
+  lines.append(edit_status(none, simulation, offices))
+  lines.push(report.of_traffic(simulation.network.traffic, simulation.network.held.size))
+  lines
+}
+
+fn printable(lines: [Text]) -> Text {
+  lines.map(line => "{printf.replace_control_chars(line)}\n").join("")
+}
