@@ -1,0 +1,70 @@
+#!/usr/bin/env python3
+"""Runs a long script with outages through the built program, and checks each answer by a dict."""
+import os
+import random
+import subprocess
+import sys
+
+EDITS = int(sys.argv[1]) if len(sys.argv) > 1 else 20_000
+OFFICES = ["a", "b", "c", "d", "e"]
+
+rng = random.Random(1)
+script = ["offices " + " ".join(OFFICES)]
+expected = []
+library = {}
+unreachable = []
+
+
+def any_name():
+    return f"clause-{rng.randrange(EDITS // 2)}"
+
+
+def ask_for_listing():
+    script.append("list")
+    expected.append(f"{len(library):,} clauses: {' '.join(sorted(library))}")
+
+
+def ask_for(name):
+    script.append(f"lookup {name}")
+    if name in library:
+        version, wording = library[name]
+        expected.append(f"{name} is live at v{version}: {wording}")
+    else:
+        expected.append(f"{name} is absent")
+
+
+for version in range(1, EDITS + 1):
+    # Two of the five offices are always in trouble, so every edit is missed by some.
+    if version % 500 == 1:
+        script += [f"up {office}" for office in unreachable]
+        unreachable = rng.sample(OFFICES, 2)
+        script += [f"{rng.choice(['down', 'slow', 'read-only'])} {office}" for office in unreachable]
+
+    name = any_name()
+    if rng.random() < 0.6:
+        library[name] = (version, f"wording {version}")
+        script.append(f"add {name} wording {version}")
+    else:
+        library.pop(name, None)
+        script.append(f"delete {name}")
+
+    ask_for(any_name())
+    if version % (EDITS // 4) == 0:
+        ask_for_listing()
+
+run = subprocess.run(
+    [os.environ["PROGRAM"], "--loss", "20", "--repeats", "20"],
+    input="\n".join(script), capture_output=True, text=True, check=True,
+)
+lines = run.stdout.splitlines()
+answers = [
+    # An absent name's version is that of whichever gap covers it, which the dict doesn't know.
+    answer.split(" at v")[0] if " is absent at v" in answer else answer
+    for command, answer in zip(lines, lines[1:])
+    if command.startswith(("> lookup", "> list"))
+]
+
+assert run.stdout.count(" is complete: ") == EDITS
+assert len(answers) == len(expected)
+for answer, wanted in zip(answers, expected):
+    assert answer == wanted, f"got {answer[:200]!r}, but expected {wanted[:200]!r}"
