@@ -56,20 +56,50 @@ pub type Directory {
   pub readonly entries: List<Entry> = [],
   pub readonly gap_versions: List<Version> = [0],
 }
+  claim @gap_versions.size == @entries.size + 1
+  claim every j in 0..@entries.size {
+    every i in 0..j { @entries[i].name < @entries[j].name }
+  }
 
-pub fn Directory.new() -> Directory { Directory {} }
+// What this directory says about a name: its entry, or else the version of the gap that it's in.
+pub spec fn Directory.vote(self, name: Name) -> Vote {
+  opaque
+  at = @entries.find_where(entry => name <= entry.name) else @entries.size
+  if at < @entries.size and @entries[at].name == name { return @entries[at].vote() }
+  Vote { version: @gap_versions[at], wording: none }
+}
+
+pub fn Directory.new() -> Directory {
+  claim every name: Name { result.vote(name) == Vote { version: 0, wording: none } }
+
+  Directory {}
+}
 
 fn Directory.count_below(self, place: Place) -> Size {
+  claim result <= @entries.size
+  claim every at, entry in @entries { place.follows(entry.name) == (at < result) }
+
   @entries.partition_point(entry => place.follows(entry.name))
 }
 
 pub fn Directory.gap_at(self, place: Place) -> Gap {
+  claim result.spans(place)
+  claim every name: Name {
+    if result.vote(name) is some(vote) { vote == @vote(name) }
+  }
+
   at = @count_below(place)
   Gap { below: @entries.get(at - 1), version: @gap_versions[at], above: @entries.get(at) }
 }
 
 // A new name splits its gap in two, and both halves keep that gap's version.
 pub fn Directory.store(edit self, entry: Entry) {
+  claim @entries.has(entry)
+  claim every kept in old @entries { kept.name == entry.name or @entries.has(kept) }
+  claim every name: Name {
+    @vote(name) == if name == entry.name { entry.vote() } else { (old self).vote(name) }
+  }
+
   at = @count_below(:before(entry.name))
   if at < @entries.size and @entries[at].name == entry.name {
     @entries[at] = entry
@@ -82,12 +112,30 @@ pub fn Directory.store(edit self, entry: Entry) {
 // Replaces everything between the gap's ends with that one gap. The ends are stored too, since this
 // office may have missed them, and a gap that ran on to its own next entries would hide them.
 pub fn Directory.widen(edit self, gap: Gap) {
+  // Names beyond the gap's ends are left as they were.
+  claim every name: Name { @vote(name) == (gap.vote(name) else (old self).vote(name)) }
+
+  // No entry is left inside the gap, not even a marker.
+  claim every entry in @entries { not gap.covers(entry.name) }
+
   if gap.below is some(entry) { @store(entry) }
   if gap.above is some(entry) { @store(entry) }
   @clear(gap)
 }
 
 fn Directory.clear(edit self, gap: Gap) {
+  proved require if gap.below is some(entry) { @entries.has(entry) }
+  proved require if gap.above is some(entry) { @entries.has(entry) }
+  claim every entry in @entries { not gap.covers(entry.name) }
+  claim every name: Name {
+    @vote(name)
+      == if gap.covers(name) {
+        Vote { version: gap.version, wording: none }
+      } else {
+        (old self).vote(name)
+      }
+  }
+
   first = if gap.below is some(entry) { @count_below(:after(entry.name)) } else { 0 }
   end = if gap.above is some(entry) { @count_below(:before(entry.name)) } else { @entries.size }
   @entries.remove_range(first, end)
