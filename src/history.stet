@@ -1,0 +1,84 @@
+// What a right answer is, in terms of nothing but the list of edits that the editor has begun. Only
+// claims use this, and it knows nothing of versions, gaps or majorities.
+import ./directory { Name }
+import ./editor { Edit }
+import ./reader { Answer, Query }
+
+// A clause's wording after these edits, or none if it's absent.
+pub spec fn wording_in(edits: [Edit], name: Name) -> Text? {
+  match edits.last() {
+    none => none
+    some(:add(added, wording)) if added == name => wording
+    some(:delete(deleted)) if deleted == name => none
+    else => wording_in(edits[..edits.size - 1], name)
+  }
+}
+
+// In the next three, the first `completed` edits were complete when a read began. Any others
+// overlapped the read, which may or may not see them.
+pub spec fn could_read(edits: [Edit], completed: Size, name: Name, wording: Text?) -> Bool {
+  any seen in completed..edits.size + 1 { wording_in(edits[..seen], name) == wording }
+}
+
+pub spec fn could_list(edits: [Edit], completed: Size, name: Name, is_listed: Bool) -> Bool {
+  any seen in completed..edits.size + 1 {
+    (wording_in(edits[..seen], name) is not none) == is_listed
+  }
+}
+
+pub spec fn is_right(edits: [Edit], completed: Size, query: Query, answer: Answer) -> Bool {
+  match (query, answer) {
+    (:lookup(name), :clause(vote)) => could_read(edits, completed, name, vote.wording)
+    (:listing, :names(names)) => {
+      is_ascending(names)
+        and every name: Name { could_list(edits, completed, name, names.has(name)) }
+    }
+    else => false
+  }
+}
+
+pub spec fn is_ascending(names: [Name]) -> Bool {
+  every j in 0..names.size {
+    every i in 0..j { names[i] < names[j] }
+  }
+}
+
+// After a completed deletion, a lookup reports the clause absent until it's added again.
+pub proof fn a_retired_clause_stays_absent(
+  edits: [Edit],
+  completed: Size,
+  at: Size,
+  name: Name,
+  answer: Answer,
+) {
+  require is_right(edits, completed, :lookup(name), answer)
+  require at < completed <= edits.size, edits[at] == :delete(name)
+  require every i in at..edits.size { not (edits[i] is :add(added, _) and added == name) }
+  claim answer is :clause(vote) and vote.wording is none
+
+  prove every seen in at + 1..edits.size + 1 { wording_in(edits[..seen], name) is none }
+}
+
+// No edit of another name, complete or not, hides a clause or changes its wording.
+pub proof fn a_live_clause_is_never_hidden(
+  edits: [Edit],
+  completed: Size,
+  at: Size,
+  name: Name,
+  wording: Text,
+  answer: Answer,
+) {
+  require is_right(edits, completed, :lookup(name), answer)
+  require at < completed <= edits.size, edits[at] == :add(name, wording)
+  require every i in at + 1..edits.size { edits[i].name() != name }
+  claim answer is :clause(vote) and vote.wording == wording
+
+  prove every seen in at + 1..edits.size + 1 { wording_in(edits[..seen], name) == wording }
+}
+
+// A listing that overlaps no edit gives exactly the live names, in order and once each.
+pub proof fn a_quiet_listing_is_exact(edits: [Edit], completed: Size, names: List<Name>) {
+  require completed == edits.size, is_right(edits, completed, :listing, :names(names))
+  claim is_ascending(names)
+  claim every name: Name { names.has(name) == (wording_in(edits, name) is not none) }
+}
