@@ -14,6 +14,9 @@ pub type Poll {
   pub readonly side: Side,  // Which way it looks from that place.
   pub readonly replies: List<Gap?>,
 }
+  claim every reply in @replies {
+    if reply is some(gap) { gap.spans(@place) }
+  }
 
 pub fn is_majority(count: Size, office_count: Size) -> Bool { 2 * count > office_count }
 
@@ -54,6 +57,8 @@ pub fn Poll.has_majority(self) -> Bool {
 
 // The newest vote on a name that every reply speaks for.
 pub fn Poll.winner(self, name: Name) -> Vote {
+  claim @is_winner(name, result)
+
   var newest = Vote { version: 0, wording: none }
   for reply in @replies {
     gap = reply else continue
@@ -66,6 +71,8 @@ pub fn Poll.winner(self, name: Name) -> Vote {
 
 // No reply's gap ends before the nearest name, so the same replies are enough to vote on it.
 pub fn Poll.nearest(self) -> Finding {
+  claim @is_nearest(result)
+
   name = @nearest_name() else return :end
   vote = @winner(name)
   wording = vote.wording else return :ghost(name)
@@ -73,6 +80,13 @@ pub fn Poll.nearest(self) -> Finding {
 }
 
 fn Poll.nearest_name(self) -> Name? {
+  claim if result is some(name) { @is_ahead(name) }
+  claim every reply in @replies {
+    if reply is some(gap) and end_of(gap, @side) is some(entry) {
+      result is some(name) and not is_nearer(entry.name, name, @side)
+    }
+  }
+
   var nearest: Name? = none
   for reply in @replies {
     gap = reply else continue
@@ -90,9 +104,58 @@ fn end_of(gap: Gap, side: Side) -> Entry? {
   }
 }
 
-fn is_nearer(name: Name, other: Name, side: Side) -> Bool {
+pub fn is_nearer(name: Name, other: Name, side: Side) -> Bool {
   match side {
     :below => name > other
     :above => name < other
+  }
+}
+
+// The rest defines terms for claims.
+
+pub spec fn Poll.is_ahead(self, name: Name) -> Bool { @place.follows(name) == (@side is :below) }
+
+pub spec fn Poll.speaks_for(self, name: Name) -> Bool {
+  every reply in @replies {
+    if reply is some(gap) { gap.vote(name) is not none }
+  }
+}
+
+pub spec fn Poll.is_in_every_gap(self, name: Name) -> Bool {
+  every reply in @replies {
+    if reply is some(gap) { gap.covers(name) }
+  }
+}
+
+pub spec fn Poll.is_winner(self, name: Name, winner: Vote) -> Bool {
+  is_newest = every reply in @replies {
+    if reply is some(gap) {
+      gap.vote(name) is some(vote) and vote.version <= winner.version
+    }
+  }
+
+  was_cast = any reply in @replies { reply is some(gap) and gap.vote(name) == winner }
+  is_newest and (was_cast or winner == Vote { version: 0, wording: none })
+}
+
+// True of the names between the poll's place and what it found.
+pub spec fn Poll.skips(self, finding: Finding, name: Name) -> Bool {
+  @is_ahead(name) and match finding {
+    :live(entry) => is_nearer(name, entry.name, @side)
+    :ghost(ghost) => is_nearer(name, ghost, @side)
+    :end => true
+  }
+}
+
+pub spec fn Poll.is_nearest(self, finding: Finding) -> Bool {
+  is_decided = match finding {
+    :live(entry) => @is_ahead(entry.name) and @is_winner(entry.name, entry.vote())
+    :ghost(name) => @is_ahead(name)
+      and any vote: Vote { @is_winner(name, vote) and vote.wording is none }
+    :end => true
+  }
+
+  is_decided and every name: Name {
+    if @skips(finding, name) { @is_in_every_gap(name) }
   }
 }

@@ -1,0 +1,140 @@
+// Why a majority read is right. Every vote is true of the library as it was at the vote's version,
+// and some office in any majority has heard of the name's last completed edit.
+import ../directory { Gap, Name, Version, Vote }
+import ../editor { Edit }
+import ../history { could_list, could_read, wording_in }
+import ../messages { OfficeId }
+import ../poll { Poll }
+
+// All that has happened in a run. No node knows this, and it only ever grows.
+pub spec data Past {
+  office_count: Size,
+  edits: List<Edit>,  // Those that have begun. Version v is `edits[v - 1]`.
+  quorums: List<List<Bool>>,  // For each completed edit, the offices that had confirmed it.
+  stored: SpecSet<(OfficeId, Version)>,  // The writes that each office has stored.
+  completed_before_reader: List<Size>,
+}
+
+pub spec fn Past.is_valid(self) -> Bool {
+  @quorums.size <= @edits.size
+    and (every quorum in @quorums {
+      quorum.size == @office_count and 2 * quorum.count(is_in => is_in) > @office_count
+    })
+    and every completed in @completed_before_reader { completed <= @quorums.size }
+}
+
+pub spec fn Past.confirmed(self, version: Int, office: Int) -> Bool {
+  @quorums.get(version - 1) is some(quorum) and quorum.get(office) == true
+}
+
+// The version of the last of these edits that's about this name, or 0 if none is.
+pub spec fn last_edit(edits: [Edit], name: Name) -> Int {
+  claim 0 <= result <= edits.size
+  claim result == 0 or edits[result - 1].name() == name
+  claim every i in result..edits.size { edits[i].name() != name }
+
+  last = edits.last() else return 0
+  if last.name() == name { edits.size } else { last_edit(edits[..edits.size - 1], name) }
+}
+
+pub spec fn is_true(edits: [Edit], name: Name, vote: Vote) -> Bool {
+  vote.version <= edits.size and wording_in(edits[..vote.version], name) == vote.wording
+}
+
+// The vote is true, and none of the first `count` edits has replaced it.
+pub spec fn is_current(edits: [Edit], count: Size, name: Name, vote: Vote) -> Bool {
+  count <= edits.size
+    and is_true(edits, name, vote)
+    and last_edit(edits[..count], name) <= vote.version
+}
+
+// An office may be out of date, but not about an edit that it helped to complete.
+pub spec fn Past.is_honest(self, completed: Size, office: Int, name: Name, vote: Vote) -> Bool {
+  if completed > @edits.size { return false }
+  last = last_edit(@edits[..completed], name)
+  is_true(@edits, name, vote) and (last <= vote.version or not @confirmed(last, office))
+}
+
+pub spec fn Past.is_honest_gap(self, completed: Size, office: Int, gap: Gap) -> Bool {
+  every name: Name {
+    if gap.vote(name) is some(vote) { @is_honest(completed, office, name, vote) }
+  }
+}
+
+pub spec fn Past.is_honest_poll(self, completed: Size, poll: Poll) -> Bool {
+  completed <= @quorums.size
+    and poll.replies.size == @office_count
+    and every office, reply in poll.replies {
+      if reply is some(gap) { @is_honest_gap(completed, office, gap) }
+    }
+}
+
+pub proof fn unedited_names_stay(edits: [Edit], earlier: Size, later: Size, name: Name) {
+  require earlier <= later <= edits.size, last_edit(edits[..later], name) <= earlier
+  claim wording_in(edits[..earlier], name) == wording_in(edits[..later], name)
+
+  prove every count in earlier..later + 1 {
+    wording_in(edits[..count], name) == wording_in(edits[..earlier], name)
+  }
+}
+
+pub proof fn a_current_vote_is_right(edits: [Edit], completed: Size, name: Name, vote: Vote) {
+  require is_current(edits, completed, name, vote)
+  claim could_read(edits, completed, name, vote.wording)
+  claim could_list(edits, completed, name, vote.wording is not none)
+  claim if vote.version <= completed { wording_in(edits[..completed], name) == vote.wording }
+
+  if vote.version <= completed { unedited_names_stay(edits, vote.version, completed, name) }
+}
+
+pub proof fn a_majority_knows(past: Past, completed: Size, poll: Poll, name: Name) {
+  require past.is_valid(), past.is_honest_poll(completed, poll)
+  require poll.has_majority(), poll.speaks_for(name)
+  claim any reply in poll.replies {
+    reply is some(gap)
+      and gap.vote(name) is some(vote)
+      and is_current(past.edits, completed, name, vote)
+  }
+
+  last = last_edit(past.edits[..completed], name)
+  if last > 0 { majorities_meet(past.quorums[last - 1], poll.replies) }
+}
+
+proof fn majorities_meet(quorum: [Bool], replies: [Gap?]) {
+  require quorum.size == replies.size
+  require quorum.count(is_in => is_in) + replies.count(reply => reply is not none) > replies.size
+  claim any office in 0..replies.size { quorum[office] and replies[office] is not none }
+
+  end = replies.size - 1
+  if not quorum[end] or replies[end] is none { majorities_meet(quorum[..end], replies[..end]) }
+}
+
+pub proof fn the_winner_is_current(
+  past: Past,
+  completed: Size,
+  poll: Poll,
+  name: Name,
+  vote: Vote,
+) {
+  require past.is_valid(), past.is_honest_poll(completed, poll)
+  require poll.has_majority(), poll.is_winner(name, vote)
+  claim is_current(past.edits, completed, name, vote)
+
+  a_majority_knows(past, completed, poll, name)
+}
+
+// A name that's inside every reply's gap needs no poll of its own.
+pub proof fn a_skipped_name_is_absent(past: Past, completed: Size, poll: Poll, name: Name) {
+  require past.is_valid(), past.is_honest_poll(completed, poll)
+  require poll.has_majority(), poll.is_in_every_gap(name)
+  claim could_read(past.edits, completed, name, none)
+
+  a_majority_knows(past, completed, poll, name)
+  prove every vote: Vote {
+    if is_current(past.edits, completed, name, vote) {
+      could_read(past.edits, completed, name, vote.wording)
+    }
+  } by {
+    a_current_vote_is_right(past.edits, completed, name, vote)
+  }
+}
