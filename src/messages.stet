@@ -1,5 +1,5 @@
 // What the nodes say to each other. A client sends requests to offices, which only ever reply.
-import ./directory { Entry, Gap, Place, Version }
+import ./directory { Entry, Gap, Name, Place, Version, Vote }
 
 // Offices are numbered from 0.
 pub type OfficeId = Size
@@ -22,5 +22,13 @@ pub fn Write.version(self) -> Version {
   match self {
     :entry(entry) => entry.version
     :gap(gap) => gap.version
+  }
+}
+
+// What a write says about a name, if anything.
+pub spec fn Write.vote(self, name: Name) -> Vote? {
+  match self {
+    :entry(entry) => if entry.name == name { entry.vote() } else { none }
+    :gap(gap) => gap.vote(name)
   }
 }

@@ -1,15 +1,32 @@
 // The rules that an office follows.
-import ./directory { Directory, Version }
-import ./messages { Reply, Request }
+import ./directory { Directory, Name, Version }
+import ./messages { Reply, Request, Write }
 
 pub type Office {
   pub readonly directory: Directory = Directory.new(),
   pub readonly newest: Version = 0,  // The latest write that it stored. It may have missed others.
 }
 
+pub spec fn Office.has_applied(self, write: Write, before: Office) -> Bool {
+  before.newest <= @newest == write.version() and every name: Name {
+    @directory.vote(name) == (write.vote(name) else before.directory.vote(name))
+  }
+}
+
 pub fn Office.new() -> Office { Office {} }
 
 pub fn Office.handle(edit self, request: Request) -> Reply? {
+  claim match request {
+    :gap_at(place) => self == old self and result == :gap(@directory.gap_at(place))
+    :store(write) if write.version() < old @newest => self == old self and result is none
+    :store(write) => @has_applied(write, old self) and result == :stored
+  }
+
+  // A deletion leaves no marker, and takes any ghosts in its gap with it.
+  claim if request is :store(:gap(gap)) and result is not none {
+    every entry in @directory.entries { not gap.covers(entry.name) }
+  }
+
   match request {
     :gap_at(place) => :gap(@directory.gap_at(place))
     :store(write) => {

@@ -20,11 +20,20 @@ pub spec fn Past.is_valid(self) -> Bool {
     and (every quorum in @quorums {
       quorum.size == @office_count and 2 * quorum.count(is_in => is_in) > @office_count
     })
-    and every completed in @completed_before_reader { completed <= @quorums.size }
+    and (every completed in @completed_before_reader { completed <= @quorums.size })
+    and every office: OfficeId {
+      every version: Version {
+        if @confirmed(version, office) { @has_stored(office, version) }
+      }
+    }
 }
 
-pub spec fn Past.confirmed(self, version: Int, office: Int) -> Bool {
+pub spec fn Past.confirmed(self, version: Int, office: OfficeId) -> Bool {
   @quorums.get(version - 1) is some(quorum) and quorum.get(office) == true
+}
+
+pub spec fn Past.has_stored(self, office: OfficeId, version: Version) -> Bool {
+  @stored.has((office, version))
 }
 
 // The version of the last of these edits that's about this name, or 0 if none is.
@@ -49,13 +58,19 @@ pub spec fn is_current(edits: [Edit], count: Size, name: Name, vote: Vote) -> Bo
 }
 
 // An office may be out of date, but not about an edit that it helped to complete.
-pub spec fn Past.is_honest(self, completed: Size, office: Int, name: Name, vote: Vote) -> Bool {
+pub spec fn Past.is_honest(
+  self,
+  completed: Size,
+  office: OfficeId,
+  name: Name,
+  vote: Vote,
+) -> Bool {
   if completed > @edits.size { return false }
   last = last_edit(@edits[..completed], name)
   is_true(@edits, name, vote) and (last <= vote.version or not @confirmed(last, office))
 }
 
-pub spec fn Past.is_honest_gap(self, completed: Size, office: Int, gap: Gap) -> Bool {
+pub spec fn Past.is_honest_gap(self, completed: Size, office: OfficeId, gap: Gap) -> Bool {
   every name: Name {
     if gap.vote(name) is some(vote) { @is_honest(completed, office, name, vote) }
   }

@@ -1,0 +1,56 @@
+// Why an office stays honest: each write is right as of its own version, and the office stores
+// writes only in order.
+import ../directory { Name, Version }
+import ../editor { Edit }
+import ../messages { OfficeId, Write }
+import ../office { Office }
+import ./votes { Past, is_current, is_true }
+
+// The write speaks for its own edit's name. All that it says is true of the library just after that
+// edit, so a gap covers no live clause.
+pub spec fn is_sound_write(edits: [Edit], write: Write) -> Bool {
+  version = write.version()
+  1 <= version <= edits.size
+    and write.vote(edits[version - 1].name()) is not none
+    and every name: Name {
+      if write.vote(name) is some(vote) {
+        vote.version <= version and is_current(edits, version, name, vote)
+      }
+    }
+}
+
+pub spec fn has_heard(edits: [Edit], office: Office, version: Version) -> Bool {
+  1 <= version <= edits.size and version <= office.directory.vote(edits[version - 1].name()).version
+}
+
+pub spec fn is_truthful(edits: [Edit], office: Office) -> Bool {
+  every name: Name {
+    office.directory.vote(name).version <= office.newest
+      and is_true(edits, name, office.directory.vote(name))
+  }
+}
+
+pub spec fn is_sound_office(past: Past, id: OfficeId, office: Office) -> Bool {
+  is_truthful(past.edits, office) and every version: Version {
+    if past.has_stored(id, version) { has_heard(past.edits, office, version) }
+  }
+}
+
+pub proof fn storing_loses_nothing(edits: [Edit], before: Office, write: Write, after: Office) {
+  require is_truthful(edits, before), is_sound_write(edits, write), after.has_applied(write, before)
+  claim is_truthful(edits, after), has_heard(edits, after, write.version())
+  claim every version: Version {
+    if has_heard(edits, before, version) { has_heard(edits, after, version) }
+  }
+}
+
+pub proof fn an_office_is_honest(
+  past: Past,
+  completed: Size,
+  id: OfficeId,
+  office: Office,
+  name: Name,
+) {
+  require past.is_valid(), completed <= past.quorums.size, is_sound_office(past, id, office)
+  claim past.is_honest(completed, id, name, office.directory.vote(name))
+}
