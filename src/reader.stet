@@ -2,6 +2,7 @@
 import ./directory { Gap, Name, Vote }
 import ./messages { Client, Message, OfficeId }
 import ./poll { Poll }
+import ./proofs/readers { a_listing_moves_on, is_sound_step }
 
 pub type Query = lookup(Name) | listing
 pub type Answer = clause(Vote) | names(List<Name>)
@@ -30,13 +31,18 @@ pub fn Reader.new(query: Query, office_count: Size) -> Reader {
 pub fn Reader.requests(self, client: Client) -> List<Message> { @poll.requests(client) }
 
 pub fn Reader.receive(edit self, office: OfficeId, gap: Gap) -> Progress {
+  claim @query == old @query
+  claim is_sound_step(old self, office, gap, self, result)
+
   @poll.record(office, gap)
   if not @poll.has_majority() { return :waiting }
 
   @decided.push(@poll)
   if @query is :lookup(name) { return :answered(:clause(@poll.winner(name))) }
 
-  match @poll.nearest() {
+  finding = @poll.nearest()
+  proof a_listing_moves_on(@poll, @live_names, finding)
+  match finding {
     :live(entry) => {
       @live_names.push(entry.name)
       @poll = @poll.past(entry.name)

@@ -4,7 +4,7 @@ import ../directory { Gap, Name, Version, Vote }
 import ../editor { Edit }
 import ../history { could_list, could_read, wording_in }
 import ../messages { OfficeId }
-import ../poll { Poll }
+import ../poll { Finding, Poll }
 
 // All that has happened in a run. No node knows this, and it only ever grows.
 pub spec data Past {
@@ -133,9 +133,14 @@ pub proof fn the_winner_is_current(
 ) {
   require past.is_valid(), past.is_honest_poll(completed, poll)
   require poll.has_majority(), poll.is_winner(name, vote)
+
+  about past.is_honest_poll(completed, poll), poll.is_winner(name, vote)
   claim is_current(past.edits, completed, name, vote)
+  claim could_read(past.edits, completed, name, vote.wording)
+  claim could_list(past.edits, completed, name, vote.wording is not none)
 
   a_majority_knows(past, completed, poll, name)
+  a_current_vote_is_right(past.edits, completed, name, vote)
 }
 
 // A name that's inside every reply's gap needs no poll of its own.
@@ -151,5 +156,23 @@ pub proof fn a_skipped_name_is_absent(past: Past, completed: Size, poll: Poll, n
     }
   } by {
     a_current_vote_is_right(past.edits, completed, name, vote)
+  }
+}
+
+pub proof fn a_finding_is_right(past: Past, completed: Size, poll: Poll, finding: Finding) {
+  require past.is_valid(), past.is_honest_poll(completed, poll)
+  require poll.has_majority(), poll.is_nearest(finding)
+
+  about past.is_honest_poll(completed, poll), poll.is_nearest(finding)
+  claim if finding is :live(entry) {
+    is_current(past.edits, completed, entry.name, entry.vote())
+      and could_list(past.edits, completed, entry.name, true)
+  }
+
+  claim if finding is :ghost(name) { could_list(past.edits, completed, name, false) }
+  claim every name: Name {
+    if poll.skips(finding, name) { could_list(past.edits, completed, name, false) }
+  } by {
+    a_skipped_name_is_absent(past, completed, poll, name)
   }
 }
