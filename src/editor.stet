@@ -2,6 +2,11 @@
 import ./directory { Entry, Gap, Name, Version }
 import ./messages { Client, Message, OfficeId, Reply, Write }
 import ./poll { Poll, is_majority }
+import ./proofs/edits {
+  a_finding_outlasts_the_deletion, is_in_progress, is_sound_job, is_sound_reply, is_sound_stage,
+  is_sound_turn,
+}
+import ./proofs/votes { Past }
 
 // Adding a name that's already live replaces its wording.
 pub type Edit = add(Name, Text) | delete(Name)
@@ -37,11 +42,30 @@ pub fn Edit.name(self) -> Name {
   }
 }
 
+// More than half of the offices have said that they stored the edit.
+pub spec fn Job.is_confirmed(self) -> Bool {
+  @stage is :writing(_, stored_by)
+    and 2 * stored_by.count(has_stored => has_stored) > stored_by.size
+}
+
 pub fn Editor.new(office_count: Size) -> Editor { Editor { office_count } }
 
 // The next edit has to wait, since a deletion could mistake its neighbors if a write were half
 // done.
 pub fn Editor.begin(edit self, change: Edit) {
+  claim fails == (old @job is not none)
+  claim if fails { self == old self }
+  claim @completed == old @completed, @office_count == old @office_count
+  claim if succeeds {
+    @job is some(job) and every past: Past {
+      if past.office_count == @office_count and is_in_progress(past, change, job.version) {
+        is_sound_job(past, job)
+      }
+    }
+  }
+
+  claim if succeeds { @job?.version == @completed + 1 }
+
   if @job is some(in_progress) { fail Busy { in_progress } }
 
   version = @completed + 1
@@ -78,6 +102,27 @@ pub fn Editor.requests(self) -> List<Message> {
 
 // Takes an office's reply to the edit with this version.
 pub fn Editor.receive(edit self, version: Version, office: OfficeId, reply: Reply) -> Progress {
+  claim @office_count == old @office_count
+  claim if result is :complete(job) {
+    job.is_confirmed() and @job is none and @completed == job.version
+  } else {
+    @completed == old @completed and (@job is none) == (old @job is none)
+  }
+
+  claim if old @job is none { result is :waiting }
+  claim every past: Past {
+    if past.is_valid()
+        and old @job is some(before)
+        and is_sound_job(past, before)
+        and is_sound_reply(past, version, office, reply) {
+      if result is :complete(job) {
+        is_sound_job(past, job)
+      } else {
+        @job is some(job) and is_sound_job(past, job)
+      }
+    }
+  }
+
   edit job = @job else return :waiting
   if version != job.version { return :waiting }
 
@@ -105,6 +150,15 @@ fn Job.receive_stored(edit self, office: OfficeId) -> Bool {
 
 // Returns true if this reply decided a poll.
 fn Job.receive_gap(edit self, office: OfficeId, gap: Gap) -> Bool {
+  claim @version == old @version
+  claim every past: Past {
+    if past.is_valid()
+        and is_sound_job(past, old self)
+        and is_sound_reply(past, @version, office, :gap(gap)) {
+      is_sound_job(past, self)
+    }
+  }
+
   if edit @stage is :finding_above(poll) | :finding_below(poll, _) {
     poll.record(office, gap)
     if not poll.has_majority() { return false }
@@ -118,6 +172,15 @@ fn Job.receive_gap(edit self, office: OfficeId, gap: Gap) -> Bool {
 
 // Moves a deletion on from a poll that has a majority.
 fn next_stage(stage: Stage, name: Name, version: Version) -> Stage {
+  proved require if stage is :finding_above(poll) | :finding_below(poll, _) { poll.has_majority() }
+  claim every past: Past {
+    if past.is_valid()
+        and is_in_progress(past, :delete(name), version)
+        and is_sound_stage(past, :delete(name), version, stage) {
+      is_sound_stage(past, :delete(name), version, result)
+    }
+  }
+
   match stage {
     :finding_above(poll) => match search(poll, name) {
       :keep_looking(next) => :finding_above(next)
@@ -131,11 +194,16 @@ fn next_stage(stage: Stage, name: Name, version: Version) -> Stage {
   }
 }
 
-type Search = keep_looking(Poll) | neighbor(Entry?)
+pub type Search = keep_looking(Poll) | neighbor(Entry?)
 
 // A true neighbor is live, so the search passes over ghosts, and the name that's being deleted.
 fn search(poll: Poll, deleted: Name) -> Search {
-  match poll.nearest() {
+  proved require poll.has_majority()
+  claim is_sound_turn(poll, deleted, result)
+
+  finding = poll.nearest()
+  proof a_finding_outlasts_the_deletion(poll, deleted, finding)
+  match finding {
     :live(entry) if entry.name != deleted => :neighbor(entry)
     :live(_) => :keep_looking(poll.past(deleted))
     :ghost(name) => :keep_looking(poll.past(name))
