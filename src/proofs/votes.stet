@@ -5,6 +5,10 @@ import ../editor { Edit }
 import ../history { could_list, could_read, wording_in }
 import ../messages { OfficeId }
 import ../poll { Finding, Poll }
+import ../reader { Query }
+
+// What a reader asked, and how many edits were complete when it began.
+pub data Read { query: Query, completed: Size }
 
 // All that has happened in a run. No node knows this, and it only ever grows.
 pub spec data Past {
@@ -12,7 +16,7 @@ pub spec data Past {
   edits: List<Edit>,  // Those that have begun. Version v is `edits[v - 1]`.
   quorums: List<List<Bool>>,  // For each completed edit, the offices that had confirmed it.
   stored: SpecSet<(OfficeId, Version)>,  // The writes that each office has stored.
-  completed_before_reader: List<Size>,
+  reads: List<Read>,  // By the reader's id.
 }
 
 pub spec fn Past.is_valid(self) -> Bool {
@@ -20,7 +24,7 @@ pub spec fn Past.is_valid(self) -> Bool {
     and (every quorum in @quorums {
       quorum.size == @office_count and 2 * quorum.count(is_in => is_in) > @office_count
     })
-    and (every completed in @completed_before_reader { completed <= @quorums.size })
+    and (every begun in @reads { begun.completed <= @quorums.size })
     and every office: OfficeId {
       every version: Version {
         if @confirmed(version, office) { @has_stored(office, version) }
