@@ -1,67 +1,188 @@
 // All of the nodes together. It hands each message to the node that it's for, and returns what that
-// node sends. Its caller is the network, and may lose, repeat, delay or reorder any message.
+// node sends. Its caller is the network, and may lose, repeat, delay or reorder any message. The
+// proofs only ask that it doesn't make one up.
+import ./directory { Version }
 import ./editor { Edit, Editor, Job }
-import ./messages { Client, Message, OfficeId, ReaderId, Reply }
+import ./history { is_right }
+import ./messages { Message, OfficeId, ReaderId, Reply, Request }
 import ./office { Office }
 import ./reader { Answer, Query, Reader }
+import ./proofs/edits { is_sound_editor, is_sound_reply }
+import ./proofs/offices { is_sound_office }
+import ./proofs/runs {
+  a_request_is_handled_soundly, is_open_read, is_sound_message, the_rest_stays_sound,
+}
+import ./proofs/votes { Past, Read }
 
 pub type Cluster {
   pub readonly offices: List<Office>,
   pub readonly editor: Editor,
   pub readonly readers: Map<ReaderId, Reader> = Map(),
   pub readonly next_reader: ReaderId = 0,
+  pub readonly past: ProofOnly<Past>,
+  pub readonly sent: ProofOnly<List<Message>> = proof_only([]),
 }
+  claim @past.is_valid(), @past.office_count == @offices.size, @past.reads.size == @next_reader
+  claim is_sound_editor(@past, @editor)
+  claim every id, office in @offices { is_sound_office(@past, id, office) }
+  claim every id, reader in @readers { is_open_read(@past, id, reader) }
+  claim every message in @sent { is_sound_message(@past, message) }
 
 // What delivering a message led to.
 pub type Outcome = send(List<Message>) | edited(Job) | answered(ReaderId, Answer, Reader)
 
-pub fn Cluster.new(office_count: Size) -> Cluster {
-  Cluster { offices: List.filled(office_count, Office.new()), editor: Editor.new(office_count) }
+// The answer is right for what this reader asked, and for when it asked.
+pub spec fn is_right_answer(past: Past, id: ReaderId, answer: Answer) -> Bool {
+  past.reads.get(id) is some(begun) and is_right(past.edits, begun.completed, begun.query, answer)
 }
 
-// Fails if another edit is in progress.
-pub fn Cluster.begin_edit(edit self, change: Edit) { @editor.begin(change) }
+// No edit or read has begun since `before`, and whatever was sent may still arrive.
+pub spec fn Cluster.continues(self, before: Cluster) -> Bool {
+  @past.edits == before.past.edits
+    and @past.reads == before.past.reads
+    and every message in before.sent { @sent.has(message) }
+}
+
+spec fn Cluster.stands_behind(self, outcome: Outcome) -> Bool {
+  match outcome {
+    :send(messages) => every message in messages { @sent.has(message) }
+    :edited(job) => job.is_confirmed() and job.version == @editor.completed == @past.edits.size
+    :answered(id, answer, reader) =>
+      reader.poll.has_majority() and is_right_answer(@past, id, answer)
+  }
+}
+
+pub fn Cluster.new(office_count: Size) -> Cluster {
+  claim result.past.edits.is_empty()
+
+  Cluster {
+    offices: List.filled(office_count, Office.new()),
+    editor: Editor.new(office_count),
+    past: proof_only(Past { office_count, edits: [], quorums: [], stored: SpecSet(), reads: [] }),
+  }
+}
+
+pub fn Cluster.begin_edit(edit self, change: Edit) {
+  claim fails == (old @editor.job is not none)
+  claim @past.edits == if fails { old @past.edits } else { old @past.edits + [change] }
+  claim @sent == old @sent
+
+  @editor.begin(change)
+  @past = proof_only(Past { ..@past, edits: @past.edits + [change] })
+  proof the_rest_stays_sound(old @past, @past, @editor)
+}
 
 pub fn Cluster.begin_read(edit self, query: Query) -> ReaderId {
+  claim @past.reads.get(result) == Read { query, completed: old @editor.completed }
+  claim @past.edits == old @past.edits, @sent == old @sent
+
   id = @next_reader
   @readers[id] = Reader.new(query, @offices.size)
   @next_reader += 1
+  @past = proof_only(
+    Past { ..@past, reads: @past.reads + [Read { query, completed: @editor.completed }] }
+  )
+  proof the_rest_stays_sound(old @past, @past, @editor)
   id
 }
 
 // Returns the reader as it was when it gave up.
-pub fn Cluster.abandon_read(edit self, id: ReaderId) -> Reader? { @readers.swap_remove(id) }
+pub fn Cluster.abandon_read(edit self, id: ReaderId) -> Reader? {
+  claim @continues(old self)
+
+  @readers.swap_remove(id)
+}
 
 // What the clients send when they begin, and again whenever they tire of waiting.
-pub fn Cluster.send_requests(self) -> List<Message> {
+pub fn Cluster.send_requests(edit self) -> List<Message> {
+  claim @continues(old self)
+  claim every message in result { @sent.has(message) }
+
   var requests = @editor.requests()
-  for id, reader in @readers { requests.append(reader.requests(:reader(id))) }
+  for id, reader in @readers {
+    invariant every message in requests { is_sound_message(@past, message) }
+
+    requests.append(reader.requests(:reader(id)))
+  }
+
+  @sent = proof_only(@sent + requests)
   requests
 }
 
 pub fn Cluster.deliver(edit self, message: Message) -> Outcome {
+  proved require @sent.has(message)
+  claim @continues(old self), @stands_behind(result)
+
   match message.body {
-    :request(request) => {
-      reply = @offices[message.office].handle(request) else return :send([])
-      :send([Message { ..message, body: :reply(reply) }])
-    }
+    :request(request) => @deliver_to_office(message, request)
     :reply(reply) => match message.client {
-      :editor(version) => match @editor.receive(version, message.office, reply) {
-        :waiting => :send([])
-        :next_stage => :send(@editor.requests())
-        :complete(job) => :edited(job)
-      }
-      :reader(id) => @reply_to_reader(id, message.office, reply)
+      :editor(version) => @deliver_to_editor(version, message.office, reply)
+      :reader(id) => @deliver_to_reader(id, message.office, reply)
     }
   }
 }
 
-fn Cluster.reply_to_reader(edit self, id: ReaderId, office: OfficeId, reply: Reply) -> Outcome {
+fn Cluster.send(edit self, take messages: List<Message>) -> Outcome {
+  proved require every message in messages { is_sound_message(@past, message) }
+  claim @continues(old self), @stands_behind(result)
+
+  @sent = proof_only(@sent + messages)
+  :send(messages)
+}
+
+fn Cluster.deliver_to_office(edit self, message: Message, request: Request) -> Outcome {
+  proved require is_sound_message(@past, message), message.body == :request(request)
+  claim @continues(old self), @stands_behind(result)
+
+  id = message.office
+  reply = @offices[id].handle(request) else return :send([])
+  @past = proof_only(@past.after_handling(id, request))
+  proof a_request_is_handled_soundly(
+    old @past,
+    message,
+    request,
+    (old @offices)[id],
+    @offices[id],
+    reply,
+  )
+  proof the_rest_stays_sound(old @past, @past, @editor)
+  @send([Message { ..message, body: :reply(reply) }])
+}
+
+fn Cluster.deliver_to_editor(
+  edit self,
+  version: Version,
+  office: OfficeId,
+  reply: Reply,
+) -> Outcome {
+  proved require is_sound_reply(@past, version, office, reply)
+  claim @continues(old self), @stands_behind(result)
+
+  match @editor.receive(version, office, reply) {
+    :waiting => :send([])
+    :next_stage => @send(@editor.requests())
+    :complete(job) => {
+      @past = proof_only(@past.after_completing(job))
+      proof the_rest_stays_sound(old @past, @past, @editor)
+      :edited(job)
+    }
+  }
+}
+
+fn Cluster.deliver_to_reader(edit self, id: ReaderId, office: OfficeId, reply: Reply) -> Outcome {
+  proved require is_sound_message(@past, Message {
+    client: :reader(id),
+    office,
+    body: :reply(reply),
+  })
+
+  claim @continues(old self), @stands_behind(result)
+
   :gap(gap) = reply else panic("a reader never writes")
   edit reader = @readers.get(id) else return :send([])
   match reader.receive(office, gap) {
     :waiting => :send([])
-    :next_poll => :send(reader.requests(:reader(id)))
+    :next_poll => @send(reader.requests(:reader(id)))
     :answered(answer) => :answered(id, answer, @readers.swap_remove(id) else never)
   }
 }

@@ -25,6 +25,15 @@ pub type Network {
   pub readonly traffic: Traffic = Traffic {},
 }
 
+// The claims below say that the network never makes up a message.
+pub spec fn Network.carries(self, message: Message) -> Bool {
+  @moving.has(message) or @held.has(message)
+}
+
+pub spec fn Network.carries_no_more_than(self, before: Network) -> Bool {
+  every message: Message { not @carries(message) or before.carries(message) }
+}
+
 pub fn Network.new(office_count: Size, faults: Faults) -> Network {
   Network { faults, rng: random.new(faults.seed), links: List.filled(office_count, Link.up) }
 }
@@ -32,6 +41,8 @@ pub fn Network.new(office_count: Size, faults: Faults) -> Network {
 pub fn Network.send(edit self, take messages: List<Message>) { @moving.append(messages) }
 
 pub fn Network.set_link(edit self, office: OfficeId, link: Link) {
+  claim @carries_no_more_than(old self)
+
   @links[office] = link
   @moving.append(@held.filter(message => message.office == office))
   @held.retain(message => message.office != office)
@@ -48,7 +59,12 @@ pub fn Network.can_carry(self, message: Message) -> Bool {
 
 // Returns the next message to arrive, or none once the network is quiet.
 pub fn Network.receive(edit self) -> Message? {
+  claim @carries_no_more_than(old self)
+  claim if result is some(message) { (old self).carries(message) }
+
   while not @moving.is_empty() {
+    invariant @carries_no_more_than(old self)
+
     message = @moving.swap_remove(@rng.below(@moving.size))
     if @links[message.office] is :slow {
       @held.push(message)

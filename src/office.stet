@@ -13,13 +13,23 @@ pub spec fn Office.has_applied(self, write: Write, before: Office) -> Bool {
   }
 }
 
+pub spec fn Office.has_handled(self, request: Request, before: Office, reply: Reply) -> Bool {
+  match request {
+    :gap_at(_) => self == before and reply is :gap(gap) and every name: Name {
+      if gap.vote(name) is some(vote) { vote == @directory.vote(name) }
+    }
+    :store(write) => @has_applied(write, before) and reply is :stored
+  }
+}
+
 pub fn Office.new() -> Office { Office {} }
 
 pub fn Office.handle(edit self, request: Request) -> Reply? {
-  claim match request {
-    :gap_at(place) => self == old self and result == :gap(@directory.gap_at(place))
-    :store(write) if write.version() < old @newest => self == old self and result is none
-    :store(write) => @has_applied(write, old self) and result == :stored
+  claim (result is none) == (request is :store(write) and write.version() < old @newest)
+  claim if result is some(reply) {
+    @has_handled(request, old self, reply)
+  } else {
+    self == old self
   }
 
   // A deletion leaves no marker, and takes any ghosts in its gap with it.

@@ -1,54 +1,82 @@
 // Joins the nodes to the simulated network. Each action runs until it has finished, or until the
 // offices that can be reached have nothing more to say.
-import ./cluster { Cluster }
+import ./cluster { Cluster, is_right_answer }
 import ./editor { Edit, Job }
-import ./messages { OfficeId }
+import ./history { is_right }
+import ./messages { Message, OfficeId, ReaderId }
 import ./network { Faults, Link, Network }
 import ./reader { Answer, Query, Reader }
 
 pub type Simulation { pub readonly cluster: Cluster, pub readonly network: Network }
+  claim every message: Message { not @network.carries(message) or @cluster.sent.has(message) }
 
 // A read has no answer if it couldn't reach a majority.
 pub data Reading { reader: Reader, answer: Answer? }
 
 // What finished while the network ran.
-data Finished { job: Job? = none, reading: Reading? = none }
+data Finished { job: Job? = none, readings: Map<ReaderId, Reading> = Map() }
+
+// Every edit that `make_edit` has accepted. All are complete, except perhaps the last.
+pub spec fn Simulation.edits(self) -> [Edit] { @cluster.past.edits }
 
 pub fn Simulation.new(office_count: Size, faults: Faults) -> Simulation {
+  claim result.edits().is_empty()
+
   Simulation { cluster: Cluster.new(office_count), network: Network.new(office_count, faults) }
 }
 
 // Returns none if the edit is left in progress, and fails if another already is.
 pub fn Simulation.make_edit(edit self, change: Edit) -> Job? {
+  claim fails == (old @cluster.editor.job is not none)
+  claim @edits() == if fails { (old self).edits() } else { (old self).edits() + [change] }
+
   @cluster.begin_edit(change)
   @settle().job
 }
 
 // Returns the edit in progress, if the new link let it complete.
 pub fn Simulation.set_link(edit self, office: OfficeId, link: Link) -> Job? {
+  claim @edits() == (old self).edits()
+
   @network.set_link(office, link)
   @settle().job
 }
 
 // An edit in progress can't complete meanwhile, since it has already got as far as the links allow.
 pub fn Simulation.ask(edit self, query: Query) -> Reading {
+  claim @edits() == (old self).edits()
+  claim if result.answer is some(answer) {
+    is_right(@edits(), old @cluster.editor.completed, query, answer)
+  }
+
   id = @cluster.begin_read(query)
-  if @settle().reading is some(reading) { return reading }
+  if @settle().readings.get(id) is some(reading) { return reading }
   reader = @cluster.abandon_read(id) else panic("a read without an answer is still open")
   Reading { reader, answer: none }
+}
+
+spec fn Simulation.stands_behind(self, finished: Finished) -> Bool {
+  every id, reading in finished.readings {
+    reading.answer is some(answer) and is_right_answer(@cluster.past, id, answer)
+  }
 }
 
 // A quiet network stands for a timeout, after which the clients send their requests again. Real
 // ones would go on for ever, but here they stop when no request could get through.
 fn Simulation.settle(edit self) -> Finished {
+  claim @cluster.continues(old @cluster)
+  claim @stands_behind(result)
+
   var finished = Finished {}
   @network.send(@cluster.send_requests())
   loop {
+    invariant @cluster.continues(old @cluster), @stands_behind(finished)
+
     if @network.receive() is some(message) {
       match @cluster.deliver(message) {
         :send(messages) => @network.send(messages)
         :edited(job) => finished.job = job
-        :answered(_, answer, reader) => finished.reading = Reading { reader, answer }
+        :answered(id, answer, reader) => finished.readings[id] = Reading { reader, answer }
       }
     } else {
       retries = @cluster.send_requests()

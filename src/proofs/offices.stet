@@ -43,14 +43,3 @@ pub proof fn storing_loses_nothing(edits: [Edit], before: Office, write: Write, 
     if has_heard(edits, before, version) { has_heard(edits, after, version) }
   }
 }
-
-pub proof fn an_office_is_honest(
-  past: Past,
-  completed: Size,
-  id: OfficeId,
-  office: Office,
-  name: Name,
-) {
-  require past.is_valid(), completed <= past.quorums.size, is_sound_office(past, id, office)
-  claim past.is_honest(completed, id, name, office.directory.vote(name))
-}

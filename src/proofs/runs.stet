@@ -3,12 +3,12 @@
 import ../directory { Gap, Name, Version, Vote }
 import ../editor { Editor }
 import ../history { could_list }
-import ../messages { Message, OfficeId, ReaderId, Write }
+import ../messages { Message, OfficeId, ReaderId, Reply, Request, Write }
 import ../office { Office }
 import ../poll { Poll }
 import ../reader { Reader }
 import ./edits { is_sound_editor, is_sound_reply }
-import ./offices { is_sound_office, is_sound_write }
+import ./offices { is_sound_office, is_sound_write, storing_loses_nothing }
 import ./readers { is_sound_reader }
 import ./votes { Past }
 
@@ -163,4 +163,22 @@ pub proof fn the_rest_stays_sound(past: Past, later: Past, editor: Editor) {
   } by {
     the_editor_stays_sound(past, later, editor)
   }
+}
+
+pub proof fn a_request_is_handled_soundly(
+  past: Past,
+  message: Message,
+  request: Request,
+  before: Office,
+  after: Office,
+  reply: Reply,
+) {
+  require past.is_valid(), is_sound_message(past, message), message.body == :request(request)
+  require is_sound_office(past, message.office, before), after.has_handled(request, before, reply)
+
+  later = past.after_handling(message.office, request)
+  claim later.is_valid(), leads_to(past, later), is_sound_office(later, message.office, after)
+  claim is_sound_message(later, Message { ..message, body: :reply(reply) })
+
+  if request is :store(write) { storing_loses_nothing(past.edits, before, write, after) }
 }

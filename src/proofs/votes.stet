@@ -1,9 +1,9 @@
 // Why a majority read is right. Every vote is true of the library as it was at the vote's version,
 // and some office in any majority has heard of the name's last completed edit.
 import ../directory { Gap, Name, Version, Vote }
-import ../editor { Edit }
+import ../editor { Edit, Job }
 import ../history { could_list, could_read, wording_in }
-import ../messages { OfficeId }
+import ../messages { OfficeId, Request }
 import ../poll { Finding, Poll }
 import ../reader { Query }
 
@@ -38,6 +38,16 @@ pub spec fn Past.confirmed(self, version: Int, office: OfficeId) -> Bool {
 
 pub spec fn Past.has_stored(self, office: OfficeId, version: Version) -> Bool {
   @stored.has((office, version))
+}
+
+pub spec fn Past.after_handling(self, office: OfficeId, request: Request) -> Past {
+  :store(write) = request else return self
+  Past { ..self, stored: @stored.with_key((office, write.version())) }
+}
+
+pub spec fn Past.after_completing(self, job: Job) -> Past {
+  :writing(_, stored_by) = job.stage else return self
+  Past { ..self, quorums: @quorums + [stored_by] }
 }
 
 // The version of the last of these edits that's about this name, or 0 if none is.
