@@ -55,8 +55,6 @@ pub proof fn a_retired_clause_stays_absent(
   require at < completed <= edits.size, edits[at] == :delete(name)
   require every i in at..edits.size { not (edits[i] is :add(added, _) and added == name) }
   claim answer is :clause(vote) and vote.wording is none
-
-  prove every seen in at + 1..edits.size + 1 { wording_in(edits[..seen], name) is none }
 }
 
 // No edit of another name, complete or not, hides a clause or changes its wording.
@@ -72,8 +70,6 @@ pub proof fn a_live_clause_is_never_hidden(
   require at < completed <= edits.size, edits[at] == :add(name, wording)
   require every i in at + 1..edits.size { edits[i].name() != name }
   claim answer is :clause(vote) and vote.wording == wording
-
-  prove every seen in at + 1..edits.size + 1 { wording_in(edits[..seen], name) == wording }
 }
 
 // A listing that overlaps no edit gives exactly the live names, in order and once each.

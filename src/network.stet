@@ -63,8 +63,6 @@ pub fn Network.receive(edit self) -> Message? {
   claim if result is some(message) { (old self).carries(message) }
 
   while not @moving.is_empty() {
-    invariant @carries_no_more_than(old self)
-
     message = @moving.swap_remove(@rng.below(@moving.size))
     if @links[message.office] is :slow {
       @held.push(message)

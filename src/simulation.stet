@@ -70,8 +70,6 @@ fn Simulation.settle(edit self) -> Finished {
   var finished = Finished {}
   @network.send(@cluster.send_requests())
   loop {
-    invariant @cluster.continues(old @cluster), @stands_behind(finished)
-
     if @network.receive() is some(message) {
       match @cluster.deliver(message) {
         :send(messages) => @network.send(messages)

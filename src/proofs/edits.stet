@@ -1,12 +1,12 @@
 // Why the editor's writes are sound. A deletion has shown that each name it has searched past is
 // absent, and no other edit can change that before it writes.
-import ../directory { Entry, Gap, Name, Version }
-import ../editor { Edit, Editor, Job, Progress, Search, Stage }
-import ../history { could_list, wording_in }
+import ../directory { Entry, Name, Version }
+import ../editor { Edit, Editor, Job, Search, Stage }
+import ../history { wording_in }
 import ../messages { OfficeId, Reply }
 import ../poll { Finding, Poll, Side, is_nearer }
 import ./offices { is_sound_write }
-import ./votes { Past, a_finding_is_right, is_current }
+import ./votes { Past, is_current }
 
 // The editor's job is the last edit in `past`, and the only one that isn't complete.
 pub spec fn is_in_progress(past: Past, change: Edit, version: Version) -> Bool {
@@ -126,11 +126,6 @@ pub proof fn a_finding_outlasts_the_deletion(poll: Poll, deleted: Name, finding:
             if poll.skips(finding, name) { wording_in(past.edits, name) is none }
           }
       }
-    }
-  } by {
-    a_finding_is_right(past, version - 1, poll, finding)
-    prove every name: Name {
-      if could_list(past.edits, version - 1, name, false) { wording_in(past.edits, name) is none }
     }
   }
 }

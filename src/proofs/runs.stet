@@ -1,11 +1,9 @@
 // Why a message can be delivered however late: what was sound when it was sent stays sound as the
 // run goes on.
-import ../directory { Gap, Name, Version, Vote }
+import ../directory { Version }
 import ../editor { Editor }
-import ../history { could_list }
-import ../messages { Message, OfficeId, ReaderId, Reply, Request, Write }
+import ../messages { Message, OfficeId, ReaderId, Reply, Request }
 import ../office { Office }
-import ../poll { Poll }
 import ../reader { Reader }
 import ./edits { is_sound_editor, is_sound_reply }
 import ./offices { is_sound_office, is_sound_write, storing_loses_nothing }
@@ -50,82 +48,9 @@ pub spec fn leads_to(past: Past, later: Past) -> Bool {
     }
 }
 
-proof fn a_gap_stays_honest(past: Past, later: Past, completed: Size, office: OfficeId, gap: Gap) {
-  require leads_to(past, later),
-    completed <= past.quorums.size,
-    past.is_honest_gap(completed, office, gap)
-  claim later.is_honest_gap(completed, office, gap)
-
-  prove every count in 0..past.edits.size + 1 { later.edits[..count] == past.edits[..count] }
-}
-
-proof fn a_poll_stays_honest(past: Past, later: Past, completed: Size, poll: Poll) {
-  require leads_to(past, later), past.is_honest_poll(completed, poll)
-  claim later.is_honest_poll(completed, poll)
-
-  prove every office, reply in poll.replies {
-    if reply is some(gap) { later.is_honest_gap(completed, office, gap) }
-  } by {
-    if reply is some(gap) { a_gap_stays_honest(past, later, completed, office, gap) }
-  }
-}
-
-proof fn a_write_stays_sound(past: Past, later: Past, write: Write) {
-  require leads_to(past, later), is_sound_write(past.edits, write)
-  claim is_sound_write(later.edits, write)
-
-  prove every count in 0..past.edits.size + 1 { later.edits[..count] == past.edits[..count] }
-}
-
-proof fn a_message_stays_sound(past: Past, later: Past, message: Message) {
-  require leads_to(past, later), is_sound_message(past, message)
-  claim is_sound_message(later, message)
-
-  if message.body is :request(:store(write)) { a_write_stays_sound(past, later, write) }
-  if message.body is :reply(:gap(gap)) {
-    match message.client {
-      :editor(version) => a_gap_stays_honest(past, later, version - 1, message.office, gap)
-      :reader(id) => a_gap_stays_honest(past, later, past.reads[id].completed, message.office, gap)
-    }
-  }
-}
-
-proof fn a_read_stays_sound(past: Past, later: Past, id: ReaderId, reader: Reader) {
-  require leads_to(past, later), is_open_read(past, id, reader)
-  claim is_open_read(later, id, reader)
-
-  completed = past.reads[id].completed
-  a_poll_stays_honest(past, later, completed, reader.poll)
-  prove every count in 0..past.edits.size + 1 { later.edits[..count] == past.edits[..count] }
-  prove every name: Name {
-    every is_listed: Bool {
-      if could_list(past.edits, completed, name, is_listed) {
-        could_list(later.edits, completed, name, is_listed)
-      }
-    }
-  }
-}
-
-proof fn an_office_stays_sound(past: Past, later: Past, id: OfficeId, office: Office) {
-  require leads_to(past, later), is_sound_office(past, id, office), stored_the_same(past, later, id)
-  claim is_sound_office(later, id, office)
-
-  prove every count in 0..past.edits.size + 1 { later.edits[..count] == past.edits[..count] }
-}
-
 pub spec fn stored_the_same(past: Past, later: Past, office: OfficeId) -> Bool {
   every version: Version {
     past.has_stored(office, version) == later.has_stored(office, version)
-  }
-}
-
-proof fn the_editor_stays_sound(past: Past, later: Past, editor: Editor) {
-  require leads_to(past, later), is_sound_editor(past, editor)
-  require later.edits == past.edits, later.quorums == past.quorums
-  claim is_sound_editor(later, editor)
-
-  if editor.job is some(job) and job.stage is :finding_above(poll) | :finding_below(poll, _) {
-    a_poll_stays_honest(past, later, job.version - 1, poll)
   }
 }
 
@@ -134,16 +59,12 @@ pub proof fn the_rest_stays_sound(past: Past, later: Past, editor: Editor) {
   require leads_to(past, later)
   claim every message: Message {
     if is_sound_message(past, message) { is_sound_message(later, message) }
-  } by {
-    a_message_stays_sound(past, later, message)
   }
 
   claim every id: ReaderId {
     every reader: Reader {
       if is_open_read(past, id, reader) { is_open_read(later, id, reader) }
     }
-  } by {
-    a_read_stays_sound(past, later, id, reader)
   }
 
   claim every id: OfficeId {
@@ -152,16 +73,12 @@ pub proof fn the_rest_stays_sound(past: Past, later: Past, editor: Editor) {
         is_sound_office(later, id, office)
       }
     }
-  } by {
-    an_office_stays_sound(past, later, id, office)
   }
 
   claim if is_sound_editor(past, editor)
       and later.edits == past.edits
       and later.quorums == past.quorums {
     is_sound_editor(later, editor)
-  } by {
-    the_editor_stays_sound(past, later, editor)
   }
 }
 
@@ -180,5 +97,6 @@ pub proof fn a_request_is_handled_soundly(
   claim later.is_valid(), leads_to(past, later), is_sound_office(later, message.office, after)
   claim is_sound_message(later, Message { ..message, body: :reply(reply) })
 
+  // A write only replaces votes with ones that know of every edit up to its own.
   if request is :store(write) { storing_loses_nothing(past.edits, before, write, after) }
 }

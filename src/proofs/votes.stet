@@ -98,25 +98,22 @@ pub spec fn Past.is_honest_poll(self, completed: Size, poll: Poll) -> Bool {
     }
 }
 
-pub proof fn unedited_names_stay(edits: [Edit], earlier: Size, later: Size, name: Name) {
+proof fn unedited_names_stay(edits: [Edit], earlier: Size, later: Size, name: Name) {
   require earlier <= later <= edits.size, last_edit(edits[..later], name) <= earlier
   claim wording_in(edits[..earlier], name) == wording_in(edits[..later], name)
-
-  prove every count in earlier..later + 1 {
-    wording_in(edits[..count], name) == wording_in(edits[..earlier], name)
-  }
 }
 
-pub proof fn a_current_vote_is_right(edits: [Edit], completed: Size, name: Name, vote: Vote) {
+proof fn a_current_vote_is_right(edits: [Edit], completed: Size, name: Name, vote: Vote) {
   require is_current(edits, completed, name, vote)
   claim could_read(edits, completed, name, vote.wording)
   claim could_list(edits, completed, name, vote.wording is not none)
   claim if vote.version <= completed { wording_in(edits[..completed], name) == vote.wording }
 
+  // An older vote still holds, since no edit in between was about this name.
   if vote.version <= completed { unedited_names_stay(edits, vote.version, completed, name) }
 }
 
-pub proof fn a_majority_knows(past: Past, completed: Size, poll: Poll, name: Name) {
+proof fn a_majority_knows(past: Past, completed: Size, poll: Poll, name: Name) {
   require past.is_valid(), past.is_honest_poll(completed, poll)
   require poll.has_majority(), poll.speaks_for(name)
   claim any reply in poll.replies {
@@ -153,12 +150,13 @@ pub proof fn the_winner_is_current(
   claim could_read(past.edits, completed, name, vote.wording)
   claim could_list(past.edits, completed, name, vote.wording is not none)
 
+  // Some reply is current, and the winner is at least as new as that one.
   a_majority_knows(past, completed, poll, name)
   a_current_vote_is_right(past.edits, completed, name, vote)
 }
 
 // A name that's inside every reply's gap needs no poll of its own.
-pub proof fn a_skipped_name_is_absent(past: Past, completed: Size, poll: Poll, name: Name) {
+proof fn a_skipped_name_is_absent(past: Past, completed: Size, poll: Poll, name: Name) {
   require past.is_valid(), past.is_honest_poll(completed, poll)
   require poll.has_majority(), poll.is_in_every_gap(name)
   claim could_read(past.edits, completed, name, none)
