@@ -36,10 +36,12 @@ pub spec fn is_right_answer(past: Past, id: ReaderId, answer: Answer) -> Bool {
   past.reads.get(id) is some(begun) and is_right(past.edits, begun.completed, begun.query, answer)
 }
 
-// No edit or read has begun since `before`, and whatever was sent may still arrive.
+// No edit or read has begun since `before`, what was complete stays so, and whatever was sent may
+// still arrive.
 pub spec fn Cluster.continues(self, before: Cluster) -> Bool {
   @past.edits == before.past.edits
     and @past.reads == before.past.reads
+    and @editor.completed >= before.editor.completed
     and every message in before.sent { @sent.has(message) }
 }
 
@@ -65,7 +67,7 @@ pub fn Cluster.new(office_count: Size) -> Cluster {
 pub fn Cluster.begin_edit(edit self, change: Edit) {
   claim fails == (old @editor.job is not none)
   claim @past.edits == if fails { old @past.edits } else { old @past.edits + [change] }
-  claim @sent == old @sent
+  claim @sent == old @sent, @editor.completed == old @editor.completed
 
   @editor.begin(change)
   @past = proof_only(Past { ..@past, edits: @past.edits + [change] })
@@ -74,7 +76,7 @@ pub fn Cluster.begin_edit(edit self, change: Edit) {
 
 pub fn Cluster.begin_read(edit self, query: Query) -> ReaderId {
   claim @past.reads.get(result) == Read { query, completed: old @editor.completed }
-  claim @past.edits == old @past.edits, @sent == old @sent
+  claim @past.edits == old @past.edits, @sent == old @sent, @editor == old @editor
 
   id = @next_reader
   @readers[id] = Reader.new(query, @offices.size)

@@ -9,6 +9,8 @@ import ./reader { Answer, Query, Reader }
 
 pub type Simulation { pub readonly cluster: Cluster, pub readonly network: Network }
   claim every message: Message { not @network.carries(message) or @cluster.sent.has(message) }
+  // An edit that's complete stays complete.
+  claim every method { @completed() >= (old self).completed() }
 
 // A read has no answer if it couldn't reach a majority.
 pub data Reading { reader: Reader, answer: Answer? }
@@ -18,6 +20,8 @@ data Finished { job: Job? = none, readings: Map<ReaderId, Reading> = Map() }
 
 // Every edit that `make_edit` has accepted. All are complete, except perhaps the last.
 pub spec fn Simulation.edits(self) -> [Edit] { @cluster.past.edits }
+
+pub spec fn Simulation.completed(self) -> Size { @cluster.editor.completed }
 
 pub fn Simulation.new(office_count: Size, faults: Faults) -> Simulation {
   claim result.edits().is_empty()
@@ -29,6 +33,9 @@ pub fn Simulation.new(office_count: Size, faults: Faults) -> Simulation {
 pub fn Simulation.make_edit(edit self, change: Edit) -> Job? {
   claim fails == (old @cluster.editor.job is not none)
   claim @edits() == if fails { (old self).edits() } else { (old self).edits() + [change] }
+  claim if succeeds and result is some(job) {
+    job.is_confirmed() and job.version == @completed() == @edits().size
+  }
 
   @cluster.begin_edit(change)
   @settle().job
@@ -37,6 +44,9 @@ pub fn Simulation.make_edit(edit self, change: Edit) -> Job? {
 // Returns the edit in progress, if the new link let it complete.
 pub fn Simulation.set_link(edit self, office: OfficeId, link: Link) -> Job? {
   claim @edits() == (old self).edits()
+  claim if result is some(job) {
+    job.is_confirmed() and job.version == @completed() == @edits().size
+  }
 
   @network.set_link(office, link)
   @settle().job
@@ -46,7 +56,7 @@ pub fn Simulation.set_link(edit self, office: OfficeId, link: Link) -> Job? {
 pub fn Simulation.ask(edit self, query: Query) -> Reading {
   claim @edits() == (old self).edits()
   claim if result.answer is some(answer) {
-    is_right(@edits(), old @cluster.editor.completed, query, answer)
+    is_right(@edits(), (old self).completed(), query, answer)
   }
 
   id = @cluster.begin_read(query)
@@ -56,9 +66,12 @@ pub fn Simulation.ask(edit self, query: Query) -> Reading {
 }
 
 spec fn Simulation.stands_behind(self, finished: Finished) -> Bool {
-  every id, reading in finished.readings {
-    reading.answer is some(answer) and is_right_answer(@cluster.past, id, answer)
-  }
+  (if finished.job is some(job) {
+    job.is_confirmed() and job.version == @completed() == @edits().size
+  })
+    and every id, reading in finished.readings {
+      reading.answer is some(answer) and is_right_answer(@cluster.past, id, answer)
+    }
 }
 
 // A quiet network stands for a timeout, after which the clients send their requests again. Real

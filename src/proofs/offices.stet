@@ -2,6 +2,7 @@
 // writes only in order.
 import ../directory { Name, Version }
 import ../editor { Edit }
+import ../history { wording_in }
 import ../messages { OfficeId, Write }
 import ../office { Office }
 import ./votes { Past, is_current, is_true }
@@ -17,6 +18,14 @@ pub spec fn is_sound_write(edits: [Edit], write: Write) -> Bool {
         vote.version <= version and is_current(edits, version, name, vote)
       }
     }
+}
+
+// A deletion's gap covers the deleted name, and no clause that's live.
+pub proof fn a_gap_hides_only_the_absent(edits: [Edit], write: Write, deleted: Name) {
+  require is_sound_write(edits, write), edits[write.version() - 1] == :delete(deleted)
+  claim write is :gap(gap) and gap.covers(deleted) and every name: Name {
+    if gap.covers(name) { wording_in(edits[..gap.version], name) is none }
+  }
 }
 
 pub spec fn has_heard(edits: [Edit], office: Office, version: Version) -> Bool {
