@@ -18,3 +18,17 @@
 4. An office that stores a deletion keeps nothing under the deleted name.
 5. Nothing is answered, and no edit is complete, without a majority of the offices.
 6. While a majority can be reached, every edit, lookup and listing finishes.
+
+## Other rules
+- A name is one word. Names are compared byte by byte, so case matters and `Z` comes before `a`.
+- A wording can't be empty, and each run of spaces or tabs in it becomes one space.
+- Deleting a name that's absent still takes a version and writes a gap, and says "already absent".
+- A refused edit is dropped, not queued, and takes no version.
+- An edit in progress carries on as soon as the links allow. If it never completes, the end of the
+  transcript says so.
+- A read that can't reach a majority says "no answer", and isn't tried again later.
+- With an even number of offices, half of them isn't a majority.
+- An office that comes back isn't brought up to date. Its ghosts stay until it stores a later gap
+  that covers them.
+- The whole script is checked first, so one with a mistake runs no command.
+- Control characters in a name or a wording are printed as U+FFFD.
