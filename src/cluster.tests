@@ -118,6 +118,7 @@ test "answers are right whatever the network does, and a majority is enough to f
   office_count: OfficeCount,
   seed: Int,
 ) {
+  set_time_limit(120s)
   var trial = Trial.new(office_count, seed)
   trial.run_with_faults(30)
   trial.finish()
