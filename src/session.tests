@@ -1,0 +1,319 @@
+// Plays generated scripts, and judges each transcript by its text alone, against a plain map.
+import random
+
+// In byte order. Some differ only by case, and one is also a command.
+const names: List<Text> = ["Indemnity", "Z", "indemnity", "indemnity-2", "list", "préavis"]
+const all_offices: List<Text> = ["oslo", "Oslo", "lima", "rome", "kyiv", "bern", "doha"]
+const link_words: List<Text> = ["up", "up", "down", "slow", "read-only"]
+
+type OfficeCount = Size where 1 <= it <= 7
+type Rate = Int where 0 <= it <= 60
+type Action = add(u8) | delete(u8) | lookup(u8) | list | set_link(office: u8, link: u8)
+type Actions = List<Action> where it.size <= 40
+
+fn pick(choices: [Text], number: u8) -> Text { choices[Int(number) % choices.size] }
+fn words_of(line: Str) -> List<Text> { line.words().map(word => "{word}") }
+
+data Clause { version: Int = 0, wording: Text? = none }
+type Library = Map<Text, Clause>
+
+// An edit in progress, and what it will make of the library.
+data Pending { title: Text, name: Text, is_deletion: Bool, write: Text, library: Library }
+
+type Model {
+  offices: List<Text>,
+  links: Map<Text, Text>,
+  library: Library = Map.of(names, name => (name, Clause {})),
+  edits: Int = 0,
+  pending: Pending? = none,
+  directories: Map<Text, List<Text>> = Map(),  // The words of each office's line in `show`.
+}
+
+fn Clause.cell(self) -> Text {
+  "{if @wording is none { "gap" } else { "entry" }}:v{@version}"
+}
+
+fn Model.is_majority(self, offices: [Text]) -> Bool { offices.size > @offices.size / 2 }
+fn Model.writable(self) -> List<Text> { @offices.filter(office => @links[office] == "up") }
+
+fn Model.readable(self) -> List<Text> {
+  @offices.filter(office => @links[office] is "up" | "read-only")
+}
+
+fn in_words(offices: [Text]) -> Text {
+  var text = if offices.is_empty() { "no office" } else { "" }
+  for at, office in offices {
+    if at > 0 {
+      text.add(if at == offices.size - 1 { " and " } else { ", " })
+    }
+
+    text.add(office)
+  }
+
+  text
+}
+
+fn Model.too_few(self, offices: [Text]) -> Text {
+  "{in_words(offices)} replied, which isn't a majority of {@offices.size}"
+}
+
+fn Model.see_offices(edit self, lines: [Text]) {
+  expect lines.size == @offices.size
+  for at, office in @offices {
+    words = words_of(lines[at])
+    expect words[0] == office and words[1] == @links[office]
+    @directories[office] = words[2..]
+  }
+}
+
+// What `show` had at this office for a name, or for "(start)" or "(end)".
+fn Model.shown(self, office: Text, name: Text) -> Text {
+  var gap = ""
+  for word in @directories[office] {
+    (entry, some(version)) = word.cut(':') else {
+      gap = "gap:{word.trim_chars(ascii_set("()"))}"
+      continue
+    }
+
+    if name == "(end)" { continue }
+    if entry == name { return "entry:{version}" }
+    if name == "(start)" or entry > name { break }
+  }
+
+  gap
+}
+
+// Checks a table of votes, and returns the name and the verdict of each row.
+fn Model.check_table(self, lines: [Text], is_read: Bool) -> List<(Text, Text)> {
+  expect words_of(lines[0]) == @offices
+  var rows = List<(Text, Text)>()
+  for line in lines[1..] {
+    words = words_of(line.replace("gap v", "gap:v").replace("entry v", "entry:v"))
+    name = words[0]
+    is_edge = name is "(start)" | "(end)"
+    cells = words[if is_edge { 1 } else { 2 }..]
+    votes = cells.filter(cell => cell != "-")
+    expect cells.size == @offices.size and @is_majority(votes)
+
+    // A deletion's votes are from before it wrote, so `show` no longer has them.
+    for at, office in @offices {
+      if is_read and cells[at] != "-" {
+        expect @readable().has(office) and cells[at] == @shown(office, name)
+      }
+    }
+
+    if not is_edge {
+      newest = votes.max_by(cell => cell.cut('v').1?.to_int() else -1) else panic("a majority")
+      expect newest == @library[name].cell()
+        or (is_read and @pending is some(next) and newest == next.library[name].cell())
+      expect words[1] == if newest.starts_with("entry") { "live" } else { "absent" }
+    }
+
+    rows.push((name, if is_edge { "" } else { words[1] }))
+  }
+
+  listed = rows.map(row => row.0)
+  expect listed == (["(start)"] + names + ["(end)"]).filter(name => listed.has(name))
+  rows
+}
+
+fn live_names(library: Library) -> List<Text> {
+  names.filter(name => library[name].wording is not none)
+}
+
+fn Model.allowed(self) -> List<Library> { [@library, @pending?.library else @library] }
+
+fn Model.check_read(self, name: Text?, lines: [Text]) {
+  if not @is_majority(@readable()) {
+    expect lines == ["no answer: {@too_few(@readable())}"]
+    return
+  }
+
+  rows = @check_table(lines[1..], is_read: true)
+  if name is some(asked) {
+    expect rows.size == 1 and rows[0].0 == asked
+    expect @allowed().any(library => match library[asked] {
+      Clause { version, wording: some(wording) } =>
+        lines[0] == "{asked} is live at v{version}: {wording}" and rows[0].1 == "live"
+      Clause { version, wording: none } =>
+        lines[0] == "{asked} is absent at v{version}" and rows[0].1 == "absent"
+    })
+  } else {
+    live = rows.filter(row => row.1 == "live").map(row => row.0)
+    expect @allowed().any(library => live_names(library) == live)
+    expect rows.last()?.0 == "(end)"
+    expect lines[0] == match live {
+      [] => "0 clauses"
+      [only] => "1 clause: {only}"
+      else => "{live.size} clauses: {live.join(" ")}"
+    }
+  }
+}
+
+fn Model.neighbors(self, name: Text) -> (Text?, Text?) {
+  live = live_names(@library)
+  (live.filter(other => other < name).last(), live.filter(other => other > name).first())
+}
+
+fn Model.check_edit(edit self, name: Text, wording: Text?, lines: [Text]) {
+  if @pending is some(pending) {
+    expect lines == ["refused: {pending.title} is still in progress"]
+    return
+  }
+
+  @edits += 1
+  is_deletion = wording is none
+  (below, above) = @neighbors(name)
+  var library = @library
+  for other in names {
+    is_in_gap = (below else "") < other and (above is not some(high) or other < high)
+    if other == name or (is_deletion and is_in_gap) {
+      library[other] = Clause { version: @edits, wording }
+    }
+  }
+
+  title = "v{@edits} ({if is_deletion { "delete" } else { "add" }} {name})"
+  gap = "a gap from {below else "the start"} to {above else "the end"}"
+  write = if is_deletion { gap } else { "the entry" }
+  @pending = Pending { title, name, is_deletion, write, library }
+  named = @check_status(lines)
+  if @pending is not none {
+    expect named == if lines[0].contains("looking") { @readable() } else { @writable() }
+  }
+}
+
+// Checks what's said of the edit in progress, and returns the offices that are named.
+fn Model.check_status(edit self, lines: [Text]) -> List<Text> {
+  pending = copy @pending else {
+    expect lines.is_empty()
+    return []
+  }
+
+  words = words_of(lines[0].replace(",", ""))
+  named = @offices.filter(office => words.has(office))
+  if lines[0].contains("looking") {
+    expect pending.is_deletion and not @is_majority(named) and not @is_majority(@readable())
+    expect lines == ["{pending.title} is in progress: looking for neighbors, but {@too_few(named)}"]
+    return named
+  }
+
+  for office in named {
+    for name, clause in pending.library {
+      if clause.version == @edits { expect @shown(office, name) == clause.cell() }
+    }
+  }
+
+  confirmed = "{in_words(named)} confirmed {pending.write}"
+  if not @is_majority(named) {
+    expect lines == ["{pending.title} is in progress: {confirmed}"]
+    expect @writable().all(office => named.has(office))
+    return named
+  }
+
+  expect lines[0] == "{pending.title} is complete: {confirmed}"
+  if pending.is_deletion { @check_search(pending.name, lines[1..]) } else { expect lines.size == 1 }
+  @library = pending.library
+  @pending = none
+  named
+}
+
+fn Model.check_search(self, name: Text, lines: [Text]) {
+  was_absent = @library[name].wording is none
+  expect lines[0] == "the votes before it wrote:"
+  expect (lines.last() == "{name} was already absent") == was_absent
+
+  rows = @check_table(lines[1..lines.size - Int(was_absent)], is_read: false)
+  (below, above) = @neighbors(name)
+  expect rows.first()?.0 == (below else "(start)") and rows.last()?.0 == (above else "(end)")
+  expect was_absent or rows.has((name, "live"))
+}
+
+fn transcript(text: Str, faults: Faults = Faults {}) -> Text {
+  var bytes = List<u8>()
+  play(script.parse(text), faults, piece => bytes.extend(piece))
+  bytes.utf8_lossy()
+}
+
+fn line_for(action: Action, at: Int, offices: [Text]) -> Text {
+  match action {
+    :add(name) => "add {pick(names, name)} Wording #{at}, in FULL."
+    :delete(name) => "delete {pick(names, name)}"
+    :lookup(name) => "lookup {pick(names, name)}"
+    :list => "list"
+    :set_link(office, link) => "{pick(link_words, link)} {pick(offices, office)}"
+  }
+}
+
+// Each command is followed by `show`, which its votes and confirmations have to agree with.
+fn check_script(office_count: Size, faults: Faults, actions: [Action]) {
+  offices = copy all_offices[..office_count]
+  var text = "offices {offices.join(" ")}\n"
+  for at, action in actions { text.add("{line_for(action, at, offices)}\nshow\n") }
+
+  output = "\n{transcript(text, faults)}"
+  (body, some(summary)) = output.cut_text("\n\n") else panic("a summary follows a blank line")
+  blocks = body.split_text("\n> ").map(block => block.lines().map(line => "{line}"))[1..]
+  expect blocks.size == 2 * actions.size
+
+  var model = Model { offices, links: Map.of(offices, office => (office, "up")) }
+  for at, action in actions {
+    (block, shown) = (blocks[2 * at], blocks[2 * at + 1])
+    expect block[0] == line_for(action, at, offices) and shown[0] == "show"
+    if action is :set_link(office, link) {
+      model.links[pick(offices, office)] = pick(link_words, link)
+    }
+
+    model.see_offices(shown[1..])
+    match action {
+      :add(name) => model.check_edit(pick(names, name), "Wording #{at}, in FULL.", block[1..])
+      :delete(name) => model.check_edit(pick(names, name), none, block[1..])
+      :lookup(name) => model.check_read(pick(names, name), block[1..])
+      :list => model.check_read(none, block[1..])
+      :set_link(_, _) => _ = model.check_status(block[1..])
+    }
+  }
+
+  closing = summary.lines().map(line => "{line}")
+  _ = model.check_status(closing[..closing.size - 1])
+  expect closing[closing.size - 1].starts_with("messages: ")
+}
+
+test "a transcript agrees with a plain map, and with each office's own directory" (
+  office_count: OfficeCount,
+  seed: Int,
+  loss: Rate,
+  repeats: Rate,
+  actions: Actions,
+) {
+  check_script(office_count, Faults { seed, loss, repeats }, actions)
+}
+
+// Generated lists are short, so they seldom leave ghosts and then read them.
+test "so does a long one, with any number of offices" {
+  office_count = Size(each(1..=7))
+  var rng = random.new(office_count), actions = List<Action>()
+  for _ in 0..300 {
+    (first, second) = (u8(rng.below(256)), u8(rng.below(256)))
+    kinds = [Action.add(first), :delete(first), :lookup(first), :list, :set_link(first, second)]
+    actions.push(kinds[rng.below(kinds.size)])
+  }
+
+  check_script(office_count, Faults { loss: 20, repeats: 20 }, actions)
+}
+
+test "names that differ by case are different clauses" {
+  output = transcript("add Fee A\nadd fee b\ndelete Fee\nlookup Fee\nlookup fee\nlist")
+  expect output.contains("\n> lookup Fee\nFee is absent at v3\n")
+  expect output.contains("\n> lookup fee\nfee is live at v2: b\n")
+  expect output.contains("\n> list\n1 clause: fee\n")
+}
+
+test "an empty library is listed as empty" {
+  expect transcript(each("list", "add m x\ndelete m\nlist")).contains("> list\n0 clauses\n")
+}
+
+test "among five offices, all three that confirm are named, and the gap has its version" {
+  output = transcript("offices a b c d e\ndown b\ndown d\nadd m x\ndelete m\nlookup m")
+  expect output.contains("\nv1 (add m) is complete: a, c and e confirmed the entry\n")
+  expect output.contains("\nm is absent at v2\n")
+}
