@@ -1,6 +1,6 @@
 // What a right answer is, in terms of nothing but the list of edits that the editor has begun. Only
-// claims use this, and it knows nothing of versions, gaps or majorities.
-import ./directory { Name }
+// claims use this, and it knows nothing of offices, messages or majorities.
+import ./directory { Name, Vote }
 import ./editor { Edit }
 import ./reader { Answer, Query }
 
@@ -14,10 +14,41 @@ pub spec fn wording_in(edits: [Edit], name: Name) -> Text? {
   }
 }
 
+pub spec fn is_between(name: Name, one: Name, other: Name) -> Bool {
+  one <= name <= other or other <= name <= one
+}
+
+// The last of these edits puts its version on this name. An addition does so for its own name, and
+// a deletion for every name that no live clause separates from its own.
+pub spec fn stamps(edits: [Edit], name: Name) -> Bool {
+  opaque
+  match edits.last() {
+    none => false
+    some(:add(added, _)) => added == name
+    some(:delete(deleted)) => every other: Name {
+      if is_between(other, name, deleted) { wording_in(edits, other) is none }
+    }
+  }
+}
+
+// A name's version after these edits: the number of the last one that stamped it, or 0 if none did.
+pub spec fn version_in(edits: [Edit], name: Name) -> Int {
+  claim 0 <= result <= edits.size
+  claim result == 0 or stamps(edits[..result], name)
+  claim every count in result + 1..edits.size + 1 { not stamps(edits[..count], name) }
+
+  if edits.is_empty() or stamps(edits, name) { return edits.size }
+  version_in(edits[..edits.size - 1], name)
+}
+
+pub spec fn is_vote_in(edits: [Edit], name: Name, vote: Vote) -> Bool {
+  vote.wording == wording_in(edits, name) and vote.version == version_in(edits, name)
+}
+
 // In the next three, the first `completed` edits were complete when a read began. Any others
 // overlapped the read, which may or may not see them.
-pub spec fn could_read(edits: [Edit], completed: Size, name: Name, wording: Text?) -> Bool {
-  any seen in completed..edits.size + 1 { wording_in(edits[..seen], name) == wording }
+pub spec fn could_read(edits: [Edit], completed: Size, name: Name, vote: Vote) -> Bool {
+  any seen in completed..edits.size + 1 { is_vote_in(edits[..seen], name, vote) }
 }
 
 pub spec fn could_list(edits: [Edit], completed: Size, name: Name, is_listed: Bool) -> Bool {
@@ -28,7 +59,7 @@ pub spec fn could_list(edits: [Edit], completed: Size, name: Name, is_listed: Bo
 
 pub spec fn is_right(edits: [Edit], completed: Size, query: Query, answer: Answer) -> Bool {
   match (query, answer) {
-    (:lookup(name), :clause(vote)) => could_read(edits, completed, name, vote.wording)
+    (:lookup(name), :clause(vote)) => could_read(edits, completed, name, vote)
     (:listing, :names(names)) => {
       is_ascending(names)
         and every name: Name { could_list(edits, completed, name, names.has(name)) }
@@ -55,9 +86,12 @@ pub proof fn a_retired_clause_stays_absent(
   require at < completed <= edits.size, edits[at] == :delete(name)
   require every i in at..edits.size { not (edits[i] is :add(added, _) and added == name) }
   claim answer is :clause(vote) and vote.wording is none
+
+  // Its version is that of the deletion, or of a later one whose gap took the name in.
+  claim answer is :clause(vote) and at < vote.version and edits[vote.version - 1] is :delete(_)
 }
 
-// No edit of another name, complete or not, hides a clause or changes its wording.
+// No edit of another name, complete or not, hides a clause or changes its wording or version.
 pub proof fn a_live_clause_is_never_hidden(
   edits: [Edit],
   completed: Size,
@@ -69,7 +103,7 @@ pub proof fn a_live_clause_is_never_hidden(
   require is_right(edits, completed, :lookup(name), answer)
   require at < completed <= edits.size, edits[at] == :add(name, wording)
   require every i in at + 1..edits.size { edits[i].name() != name }
-  claim answer is :clause(vote) and vote.wording == wording
+  claim answer is :clause(vote) and vote.wording == wording and vote.version == at + 1
 }
 
 // A listing that overlaps no edit gives exactly the live names, in order and once each.

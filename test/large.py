@@ -1,5 +1,6 @@
 #!/usr/bin/env python3
 """Runs a long script with outages through the built program, and checks each answer by a dict."""
+import bisect
 import os
 import random
 import subprocess
@@ -12,11 +13,17 @@ rng = random.Random(1)
 script = ["offices " + " ".join(OFFICES)]
 expected = []
 library = {}
+live = [""]  # The live names in order, after "" for the start.
+gap_above = {"": 0}  # The version of the gap above each of those.
 unreachable = []
 
 
 def any_name():
     return f"clause-{rng.randrange(EDITS // 2)}"
+
+
+def live_below(name):
+    return live[bisect.bisect_left(live, name) - 1]
 
 
 def ask_for_listing():
@@ -30,7 +37,7 @@ def ask_for(name):
         version, wording = library[name]
         expected.append(f"{name} is live at v{version}: {wording}")
     else:
-        expected.append(f"{name} is absent")
+        expected.append(f"{name} is absent at v{gap_above[live_below(name)]}")
 
 
 for version in range(1, EDITS + 1):
@@ -42,10 +49,15 @@ for version in range(1, EDITS + 1):
 
     name = any_name()
     if rng.random() < 0.6:
+        if name not in library:
+            bisect.insort(live, name)
+            gap_above[name] = gap_above[live_below(name)]
         library[name] = (version, f"wording {version}")
         script.append(f"add {name} wording {version}")
     else:
-        library.pop(name, None)
+        if library.pop(name, None):
+            live.remove(name)
+        gap_above[live_below(name)] = version
         script.append(f"delete {name}")
 
     ask_for(any_name())
@@ -58,8 +70,7 @@ run = subprocess.run(
 )
 lines = run.stdout.splitlines()
 answers = [
-    # An absent name's version is that of whichever gap covers it, which the dict doesn't know.
-    answer.split(" at v")[0] if " is absent at v" in answer else answer
+    answer
     for command, answer in zip(lines, lines[1:])
     if command.startswith(("> lookup", "> list"))
 ]

@@ -2,22 +2,22 @@
 // writes only in order.
 import ../directory { Name, Version }
 import ../editor { Edit }
-import ../history { wording_in }
+import ../history { stamps, wording_in }
 import ../messages { OfficeId, Write }
 import ../office { Office }
 import ./votes { Past, is_current, is_true }
 
-// The write speaks for its own edit's name. All that it says is true of the library just after that
-// edit, so a gap covers no live clause.
+// The write speaks for every name that its edit stamps. All that it says is true of the library
+// just after that edit, so a gap covers no live clause.
 pub spec fn is_sound_write(edits: [Edit], write: Write) -> Bool {
   version = write.version()
-  1 <= version <= edits.size
-    and write.vote(edits[version - 1].name()) is not none
-    and every name: Name {
-      if write.vote(name) is some(vote) {
-        vote.version <= version and is_current(edits, version, name, vote)
-      }
+  1 <= version <= edits.size and every name: Name {
+    if write.vote(name) is some(vote) {
+      vote.version <= version and is_current(edits, version, name, vote)
+    } else {
+      not stamps(edits[..version], name)
     }
+  }
 }
 
 // A deletion's gap covers the deleted name, and no clause that's live.
@@ -29,7 +29,9 @@ pub proof fn a_gap_hides_only_the_absent(edits: [Edit], write: Write, deleted: N
 }
 
 pub spec fn has_heard(edits: [Edit], office: Office, version: Version) -> Bool {
-  1 <= version <= edits.size and version <= office.directory.vote(edits[version - 1].name()).version
+  1 <= version <= edits.size and version <= office.newest and every name: Name {
+    if stamps(edits[..version], name) { version <= office.directory.vote(name).version }
+  }
 }
 
 pub spec fn is_truthful(edits: [Edit], office: Office) -> Bool {

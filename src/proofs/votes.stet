@@ -2,7 +2,7 @@
 // and some office in any majority has heard of the name's last completed edit.
 import ../directory { Gap, Name, Version, Vote }
 import ../editor { Edit, Job }
-import ../history { could_list, could_read, wording_in }
+import ../history { could_list, could_read, is_vote_in, stamps, version_in, wording_in }
 import ../messages { OfficeId, Request }
 import ../poll { Finding, Poll }
 import ../reader { Query }
@@ -50,25 +50,15 @@ pub spec fn Past.after_completing(self, job: Job) -> Past {
   Past { ..self, quorums: @quorums + [stored_by] }
 }
 
-// The version of the last of these edits that's about this name, or 0 if none is.
-pub spec fn last_edit(edits: [Edit], name: Name) -> Int {
-  claim 0 <= result <= edits.size
-  claim result == 0 or edits[result - 1].name() == name
-  claim every i in result..edits.size { edits[i].name() != name }
-
-  last = edits.last() else return 0
-  if last.name() == name { edits.size } else { last_edit(edits[..edits.size - 1], name) }
-}
-
 pub spec fn is_true(edits: [Edit], name: Name, vote: Vote) -> Bool {
-  vote.version <= edits.size and wording_in(edits[..vote.version], name) == vote.wording
+  vote.version <= edits.size and is_vote_in(edits[..vote.version], name, vote)
 }
 
 // The vote is true, and none of the first `count` edits has replaced it.
 pub spec fn is_current(edits: [Edit], count: Size, name: Name, vote: Vote) -> Bool {
   count <= edits.size
     and is_true(edits, name, vote)
-    and last_edit(edits[..count], name) <= vote.version
+    and version_in(edits[..count], name) <= vote.version
 }
 
 // An office may be out of date, but not about an edit that it helped to complete.
@@ -80,7 +70,7 @@ pub spec fn Past.is_honest(
   vote: Vote,
 ) -> Bool {
   if completed > @edits.size { return false }
-  last = last_edit(@edits[..completed], name)
+  last = version_in(@edits[..completed], name)
   is_true(@edits, name, vote) and (last <= vote.version or not @confirmed(last, office))
 }
 
@@ -99,17 +89,18 @@ pub spec fn Past.is_honest_poll(self, completed: Size, poll: Poll) -> Bool {
 }
 
 proof fn unedited_names_stay(edits: [Edit], earlier: Size, later: Size, name: Name) {
-  require earlier <= later <= edits.size, last_edit(edits[..later], name) <= earlier
+  require earlier <= later <= edits.size, version_in(edits[..later], name) <= earlier
   claim wording_in(edits[..earlier], name) == wording_in(edits[..later], name)
+  claim version_in(edits[..earlier], name) == version_in(edits[..later], name)
 }
 
 proof fn a_current_vote_is_right(edits: [Edit], completed: Size, name: Name, vote: Vote) {
   require is_current(edits, completed, name, vote)
-  claim could_read(edits, completed, name, vote.wording)
+  claim could_read(edits, completed, name, vote)
   claim could_list(edits, completed, name, vote.wording is not none)
-  claim if vote.version <= completed { wording_in(edits[..completed], name) == vote.wording }
+  claim if vote.version <= completed { is_vote_in(edits[..completed], name, vote) }
 
-  // An older vote still holds, since no edit in between was about this name.
+  // An older vote still holds, since no edit in between stamped this name.
   if vote.version <= completed { unedited_names_stay(edits, vote.version, completed, name) }
 }
 
@@ -122,7 +113,7 @@ proof fn a_majority_knows(past: Past, completed: Size, poll: Poll, name: Name) {
       and is_current(past.edits, completed, name, vote)
   }
 
-  last = last_edit(past.edits[..completed], name)
+  last = version_in(past.edits[..completed], name)
   if last > 0 { majorities_meet(past.quorums[last - 1], poll.replies) }
 }
 
@@ -147,7 +138,7 @@ pub proof fn the_winner_is_current(
 
   about past.is_honest_poll(completed, poll), poll.is_winner(name, vote)
   claim is_current(past.edits, completed, name, vote)
-  claim could_read(past.edits, completed, name, vote.wording)
+  claim could_read(past.edits, completed, name, vote)
   claim could_list(past.edits, completed, name, vote.wording is not none)
 
   // Some reply is current, and the winner is at least as new as that one.
@@ -159,12 +150,12 @@ pub proof fn the_winner_is_current(
 proof fn a_skipped_name_is_absent(past: Past, completed: Size, poll: Poll, name: Name) {
   require past.is_valid(), past.is_honest_poll(completed, poll)
   require poll.has_majority(), poll.is_in_every_gap(name)
-  claim could_read(past.edits, completed, name, none)
+  claim could_list(past.edits, completed, name, false)
 
   a_majority_knows(past, completed, poll, name)
   prove every vote: Vote {
     if is_current(past.edits, completed, name, vote) {
-      could_read(past.edits, completed, name, vote.wording)
+      could_list(past.edits, completed, name, vote.wording is not none)
     }
   } by {
     a_current_vote_is_right(past.edits, completed, name, vote)
