@@ -1,8 +1,10 @@
 // Reads a script, which has one command on each line.
 import ./editor { Edit }
+import ./grammar { are_distinct, commands_in, spells, spells_script }
 import ./messages { OfficeId }
 import ./network { Link }
 import ./reader { Query }
+import ./proofs/scripts { can_follow, later_lines_only_add, the_next_command_is_valid }
 
 pub type Command = change(Edit) | ask(Query) | set_link(OfficeId, Link) | show
 
@@ -33,11 +35,25 @@ pub fn Invalid.message(self) -> Text {
 }
 
 pub fn parse(text: Str) -> Script {
+  claim if succeeds { spells_script(commands_in(text.lines()), result) }
+
+  // Only a text that spells no script is refused.
+  claim every meant: Script {
+    if spells_script(commands_in(text.lines()), meant) { succeeds }
+  }
+
   var script = Script { offices: default_offices, steps: [] }, is_first = true
-  for at, line in text.lines() {
+  lines = text.lines()
+  for at, line in lines {
+    invariant is_first == commands_in(lines[..at]).is_empty()
+    invariant spells_script(commands_in(lines[..at]), script)
+
     words: List<Text> = line.words().map(word => "{word}")
     if words.is_empty() or words[0].starts_with("#") { continue }
 
+    prove commands_in(lines[..at + 1]) == commands_in(lines[..at]) + [words]
+    proof later_lines_only_add(lines, at + 1)
+    proof the_next_command_is_valid(commands_in(lines[..at]), script, words, commands_in(lines))
     script.add_line(words, is_first) catch problem { fail Invalid { line_number: at + 1, problem } }
     is_first = false
   }
@@ -46,6 +62,9 @@ pub fn parse(text: Str) -> Script {
 }
 
 fn Script.add_line(edit self, words: [Text], is_first: Bool) {
+  require not words.is_empty()
+  claim if can_follow(words, is_first, old @offices) { succeeds }
+
   if words[0] == "offices" {
     if not is_first { fail Problem.late_offices }
     @offices = parse_offices(words[1..])
@@ -56,6 +75,9 @@ fn Script.add_line(edit self, words: [Text], is_first: Bool) {
 }
 
 fn parse_offices(names: [Text]) -> List<Text> {
+  claim succeeds == (names.size > 0 and are_distinct(names))
+  claim if succeeds { result == names }
+
   if names.is_empty() { fail Problem.usage("offices NAME...") }
   for at, name in names {
     if names[..at].has(name) { fail Problem.repeated_office(name) }
@@ -65,6 +87,11 @@ fn parse_offices(names: [Text]) -> List<Text> {
 }
 
 fn parse_command(verb: Str, operands: [Text], offices: [Text]) -> Command {
+  claim if succeeds { spells([verb] + operands, result, offices) }
+  claim every meant: Command {
+    if spells([verb] + operands, meant, offices) { succeeds }
+  }
+
   if link_named(verb) is some(link) {
     [name] = operands else fail Problem.usage("{verb} OFFICE")
     return :set_link(offices.find(name) else fail Problem.unknown_office(name), link)

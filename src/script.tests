@@ -5,6 +5,9 @@ test command_of {
   " add\tnotice  30   days "   => :change(:add("notice", "30 days"))
   "delete préavis"             => :change(:delete("préavis"))
   "lookup notice"              => :ask(:lookup("notice"))
+  "add Fee In FULL"            => :change(:add("Fee", "In FULL"))
+  "delete Fee"                 => :change(:delete("Fee"))
+  "lookup Fee"                 => :ask(:lookup("Fee"))
   "list"                       => :ask(:listing)
   "show"                       => :show
   "up london"                  => :set_link(0, :up)
@@ -34,6 +37,7 @@ test complaint {
   "list all"                => "line 1: expected `list`"
   "down paris tokyo"        => "line 1: expected `down OFFICE`"
   "offices oslo\nup london" => "line 2: there's no office called london"
+  "down Paris"              => "line 1: there's no office called Paris"
   "offices"                 => "line 1: expected `offices NAME...`"
   "offices a b a"           => "line 1: two offices are called a"
   "list\noffices a"         => "line 2: `offices` can only be the first command"

@@ -1,0 +1,58 @@
+// What a script's text means. Only claims use this, and it shares no code with the parser.
+import ./script { Command, Script, Step }
+
+// The words of each line, leaving out blank lines and comments.
+pub spec fn commands_in(lines: [Str]) -> [[[u8]]] {
+  last = lines.last() else return []
+  words = last.word_list()
+  earlier = commands_in(lines[..lines.size - 1])
+  if words.is_empty() or words[0].starts_with("#") { earlier } else { earlier + [words] }
+}
+
+// Names are taken byte for byte, so case matters.
+pub spec fn spells(words: [[u8]], command: Command, offices: [Text]) -> Bool {
+  match command {
+    :change(:add(name, wording)) =>
+      words.size > 2 and words[0] == "add" and words[1] == name and wording == words[2..].join(" ")
+    :change(:delete(name)) => words.size == 2 and words[0] == "delete" and words[1] == name
+    :ask(:lookup(name)) => words.size == 2 and words[0] == "lookup" and words[1] == name
+    :ask(:listing) => words.size == 1 and words[0] == "list"
+    :show => words.size == 1 and words[0] == "show"
+    :set_link(office, link) => words.size == 2
+      and office < offices.size
+      and words[1] == offices[office]
+      and match link {
+        :up => words[0] == "up"
+        :down => words[0] == "down"
+        :slow => words[0] == "slow"
+        :read_only => words[0] == "read-only"
+      }
+  }
+}
+
+pub spec fn spells_step(words: [[u8]], step: Step, offices: [Text]) -> Bool {
+  spells(words, step.command, offices) and step.text == words.join(" ")
+}
+
+pub spec fn are_distinct(offices: [Text]) -> Bool {
+  every j in 0..offices.size {
+    every i in 0..j { offices[i] != offices[j] }
+  }
+}
+
+// The script has a step for each command, in order, apart from a first one that names the offices.
+pub spec fn spells_script(commands: [[[u8]]], script: Script) -> Bool {
+  names_offices = commands.size > 0 and commands[0].size > 0 and commands[0][0] == "offices"
+  first = if names_offices { 1 } else { 0 }
+  has_offices = if names_offices {
+    script.offices == commands[0][1..]
+  } else {
+    script.offices == ["london", "paris", "tokyo"]
+  }
+
+  has_offices
+    and script.offices.size > 0
+    and are_distinct(script.offices)
+    and script.steps.size == commands.size - first
+    and every at, step in script.steps { spells_step(commands[first + at], step, script.offices) }
+}
