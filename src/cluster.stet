@@ -1,6 +1,7 @@
 // All of the nodes together. It hands each message to the node that it's for, and returns what that
 // node sends. Its caller is the network, and may lose, repeat, delay or reorder any message. The
 // proofs only ask that it doesn't make one up.
+import ./counts { one_more }
 import ./directory { Version }
 import ./editor { Edit, Editor, Job }
 import ./history { is_right }
@@ -31,15 +32,27 @@ pub type Cluster {
 // What delivering a message led to.
 pub type Outcome = send(List<Message>) | edited(Job) | answered(ReaderId, Answer, Reader)
 
-// The answer is right for what this reader asked, and for when it asked.
-pub spec fn is_right_answer(past: Past, id: ReaderId, answer: Answer) -> Bool {
-  past.reads.get(id) is some(begun) and is_right(past.edits, begun.completed, begun.query, answer)
+// A majority gave this answer, which is right for what the reader asked, and for when it asked.
+pub spec fn is_right_answer(past: Past, id: ReaderId, reader: Reader, answer: Answer) -> Bool {
+  reader.poll.has_majority()
+    and reader.poll.replies.size == past.office_count
+    and past.reads.get(id) is some(begun)
+    and reader.query == begun.query
+    and is_right(past.edits, begun.completed, begun.query, answer)
+}
+
+// A majority of all the offices has just confirmed the latest edit.
+pub spec fn Cluster.has_completed(self, job: Job) -> Bool {
+  job.is_confirmed()
+    and job.stage.office_count() == @offices.size
+    and job.version == @editor.completed == @past.edits.size
 }
 
 // No edit or read has begun since `before`, what was complete stays so, and whatever was sent may
 // still arrive.
 pub spec fn Cluster.continues(self, before: Cluster) -> Bool {
   @past.edits == before.past.edits
+    and @offices.size == before.offices.size
     and @past.reads == before.past.reads
     and @editor.completed >= before.editor.completed
     and every message in before.sent { @sent.has(message) }
@@ -48,14 +61,21 @@ pub spec fn Cluster.continues(self, before: Cluster) -> Bool {
 spec fn Cluster.stands_behind(self, outcome: Outcome) -> Bool {
   match outcome {
     :send(messages) => every message in messages { @sent.has(message) }
-    :edited(job) => job.is_confirmed() and job.version == @editor.completed == @past.edits.size
-    :answered(id, answer, reader) =>
-      reader.poll.has_majority() and is_right_answer(@past, id, answer)
+    :edited(job) => @has_completed(job)
+    :answered(id, answer, reader) => is_right_answer(@past, id, reader, answer)
+  }
+}
+
+// A read stays open until it's answered.
+spec fn Cluster.keeps_reads(self, before: Cluster, outcome: Outcome) -> Bool {
+  every id: ReaderId {
+    is_answered = outcome is :answered(answered, _, _) and answered == id
+    @readers.has(id) == (before.readers.has(id) and not is_answered)
   }
 }
 
 pub fn Cluster.new(office_count: Size) -> Cluster {
-  claim result.past.edits.is_empty()
+  claim result.past.edits.is_empty(), result.offices.size == office_count
 
   Cluster {
     offices: List.filled(office_count, Office.new()),
@@ -77,10 +97,11 @@ pub fn Cluster.begin_edit(edit self, change: Edit) {
 pub fn Cluster.begin_read(edit self, query: Query) -> ReaderId {
   claim @past.reads.get(result) == Read { query, completed: old @editor.completed }
   claim @past.edits == old @past.edits, @sent == old @sent, @editor == old @editor
+  claim @readers.has(result)
 
   id = @next_reader
   @readers[id] = Reader.new(query, @offices.size)
-  @next_reader += 1
+  @next_reader = one_more(id)
   @past = proof_only(
     Past { ..@past, reads: @past.reads + [Read { query, completed: @editor.completed }] }
   )
@@ -90,14 +111,14 @@ pub fn Cluster.begin_read(edit self, query: Query) -> ReaderId {
 
 // Returns the reader as it was when it gave up.
 pub fn Cluster.abandon_read(edit self, id: ReaderId) -> Reader? {
-  claim @continues(old self)
+  claim @continues(old self), result == (old @readers).get(id)
 
   @readers.swap_remove(id)
 }
 
 // What the clients send when they begin, and again whenever they tire of waiting.
 pub fn Cluster.send_requests(edit self) -> List<Message> {
-  claim @continues(old self)
+  claim @continues(old self), identical(@readers, old @readers)
   claim every message in result { @sent.has(message) }
 
   var requests = @editor.requests()
@@ -113,7 +134,7 @@ pub fn Cluster.send_requests(edit self) -> List<Message> {
 
 pub fn Cluster.deliver(edit self, message: Message) -> Outcome {
   proved require @sent.has(message)
-  claim @continues(old self), @stands_behind(result)
+  claim @continues(old self), @stands_behind(result), @keeps_reads(old self, result)
 
   match message.body {
     :request(request) => @deliver_to_office(message, request)
@@ -126,7 +147,7 @@ pub fn Cluster.deliver(edit self, message: Message) -> Outcome {
 
 fn Cluster.send(edit self, take messages: List<Message>) -> Outcome {
   proved require every message in messages { is_sound_message(@past, message) }
-  claim @continues(old self), @stands_behind(result)
+  claim @continues(old self), @stands_behind(result), @keeps_reads(old self, result)
 
   @sent = proof_only(@sent + messages)
   :send(messages)
@@ -134,7 +155,7 @@ fn Cluster.send(edit self, take messages: List<Message>) -> Outcome {
 
 fn Cluster.deliver_to_office(edit self, message: Message, request: Request) -> Outcome {
   proved require is_sound_message(@past, message), message.body == :request(request)
-  claim @continues(old self), @stands_behind(result)
+  claim @continues(old self), @stands_behind(result), @keeps_reads(old self, result)
 
   id = message.office
   reply = @offices[id].handle(request) else return :send([])
@@ -157,8 +178,8 @@ fn Cluster.deliver_to_editor(
   office: OfficeId,
   reply: Reply,
 ) -> Outcome {
-  proved require is_sound_reply(@past, version, office, reply)
-  claim @continues(old self), @stands_behind(result)
+  proved require is_sound_reply(@past, version, office, reply), office < @offices.size
+  claim @continues(old self), @stands_behind(result), @keeps_reads(old self, result)
 
   match @editor.receive(version, office, reply) {
     :waiting => :send([])
@@ -178,9 +199,9 @@ fn Cluster.deliver_to_reader(edit self, id: ReaderId, office: OfficeId, reply: R
     body: :reply(reply),
   })
 
-  claim @continues(old self), @stands_behind(result)
+  claim @continues(old self), @stands_behind(result), @keeps_reads(old self, result)
 
-  :gap(gap) = reply else panic("a reader never writes")
+  :gap(gap) = reply else never
   edit reader = @readers.get(id) else return :send([])
   match reader.receive(office, gap) {
     :waiting => :send([])

@@ -1,4 +1,5 @@
 // The rules that the editor follows. It makes one edit at a time, and numbers them from 1.
+import ./counts { one_more }
 import ./directory { Entry, Gap, Name, Version }
 import ./messages { Client, Message, OfficeId, Reply, Write }
 import ./poll { Poll, is_majority }
@@ -24,12 +25,22 @@ pub type Job {
   pub readonly stage: Stage,
   pub readonly decided: List<Poll> = [],  // Kept to show how a deletion found its neighbors.
 }
+  claim is_well_formed(@stage, @change.name())
+  // A deletion's first poll is at its own name.
+  claim if @change is :delete(name) {
+    if @decided.first() is some(first) {
+      first.place == :before(name)
+    } else {
+      @stage is :finding_above(poll) and poll.place == :before(name)
+    }
+  }
 
 pub type Editor {
   pub readonly office_count: Size,
   pub readonly completed: Version = 0,
   pub readonly job: Job? = none,
 }
+  claim if @job is some(job) { job.stage.office_count() == @office_count }
 
 // What a reply led to. After `next_stage` there are new requests to send.
 pub type Progress = waiting | next_stage | complete(Job)
@@ -39,6 +50,30 @@ pub data Busy { in_progress: Job }
 pub fn Edit.name(self) -> Name {
   match self {
     :add(name, _) | :delete(name) => name
+  }
+}
+
+pub spec fn Stage.office_count(self) -> Int {
+  match self {
+    :finding_above(poll) | :finding_below(poll, _) => poll.replies.size
+    :writing(_, stored_by) => stored_by.size
+  }
+}
+
+// Each search looks away from the deleted name, so the two neighbors will be in order.
+spec fn is_well_formed(stage: Stage, deleted: Name) -> Bool {
+  match stage {
+    :finding_above(poll) => poll.side is :above and looks_away(poll, deleted)
+    :finding_below(poll, above) => poll.side is :below
+      and looks_away(poll, deleted)
+      and if above is some(entry) { deleted < entry.name }
+    :writing(_, _) => true
+  }
+}
+
+spec fn looks_away(poll: Poll, deleted: Name) -> Bool {
+  every name: Name {
+    if poll.is_ahead(name) { (name < deleted) == (poll.side is :below) }
   }
 }
 
@@ -68,7 +103,7 @@ pub fn Editor.begin(edit self, change: Edit) {
 
   if @job is some(in_progress) { fail Busy { in_progress } }
 
-  version = @completed + 1
+  version = one_more(@completed)
   stage = match change {
     :add(name, wording) => start_writing(:entry(Entry { name, wording, version }), @office_count)
     :delete(name) => Stage.finding_above(Poll.new(:before(name), :above, @office_count))
@@ -102,6 +137,7 @@ pub fn Editor.requests(self) -> List<Message> {
 
 // Takes an office's reply to the edit with this version.
 pub fn Editor.receive(edit self, version: Version, office: OfficeId, reply: Reply) -> Progress {
+  proved require office < @office_count
   claim @office_count == old @office_count
   claim if result is :complete(job) {
     job.is_confirmed() and @job is none and @completed == job.version
@@ -140,6 +176,8 @@ pub fn Editor.receive(edit self, version: Version, office: OfficeId, reply: Repl
 
 // Returns true once a majority has stored the write.
 fn Job.receive_stored(edit self, office: OfficeId) -> Bool {
+  proved require office < @stage.office_count()
+
   if edit @stage is :writing(_, stored_by) {
     stored_by[office] = true
     return is_majority(stored_by.count(has_stored => has_stored), stored_by.size)
@@ -150,7 +188,8 @@ fn Job.receive_stored(edit self, office: OfficeId) -> Bool {
 
 // Returns true if this reply decided a poll.
 fn Job.receive_gap(edit self, office: OfficeId, gap: Gap) -> Bool {
-  claim @version == old @version
+  proved require office < @stage.office_count()
+  claim @version == old @version, @stage.office_count() == (old @stage).office_count()
   claim every past: Past {
     if past.is_valid()
         and is_sound_job(past, old self)
@@ -173,6 +212,8 @@ fn Job.receive_gap(edit self, office: OfficeId, gap: Gap) -> Bool {
 // Moves a deletion on from a poll that has a majority.
 fn next_stage(stage: Stage, name: Name, version: Version) -> Stage {
   proved require if stage is :finding_above(poll) | :finding_below(poll, _) { poll.has_majority() }
+  proved require is_well_formed(stage, name)
+  claim is_well_formed(result, name), result.office_count() == stage.office_count()
   claim every past: Past {
     if past.is_valid()
         and is_in_progress(past, :delete(name), version)
@@ -199,6 +240,17 @@ pub type Search = keep_looking(Poll) | neighbor(Entry?)
 // A true neighbor is live, so the search passes over ghosts, and the name that's being deleted.
 fn search(poll: Poll, deleted: Name) -> Search {
   proved require poll.has_majority()
+  claim match result {
+    :keep_looking(next) => next.side == poll.side
+      and next.replies.size == poll.replies.size
+      and every name: Name {
+        if next.is_ahead(name) { poll.is_ahead(name) }
+      }
+    :neighbor(neighbor) => if neighbor is some(entry) {
+      poll.is_ahead(entry.name) and entry.name != deleted
+    }
+  }
+
   claim is_sound_turn(poll, deleted, result)
 
   finding = poll.nearest()

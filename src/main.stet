@@ -2,6 +2,7 @@
 import cli
 import io
 import system
+import ./counts
 import ./network { Faults, Percent }
 import ./script
 import ./session
@@ -35,6 +36,8 @@ fn report_error(exit_code: u8, message: Str) -> u8 {
 }
 
 fn main() -> u8 {
+  claim never panics except [counts.one_more]
+
   options = cli.read<Options>("clauses") catch e { return cli.report(e) }
   input = io.reader_or_stdin(options.script?.path()).read_all() catch e {
     return report_error(2, "{e}")

@@ -1,6 +1,7 @@
 // A simulated network between the clients and the offices. It delivers messages in a random order,
 // and the same seed always gives the same run.
 import random
+import ./counts { one_more }
 import ./messages { Message, OfficeId }
 
 // How an office can be reached.
@@ -24,6 +25,8 @@ pub type Network {
   pub readonly held: List<Message> = [],
   pub readonly traffic: Traffic = Traffic {},
 }
+  claim every message in @moving { message.office < @links.size }
+  claim every message in @held { message.office < @links.size }
 
 // The claims below say that the network never makes up a message.
 pub spec fn Network.carries(self, message: Message) -> Bool {
@@ -38,9 +41,14 @@ pub fn Network.new(office_count: Size, faults: Faults) -> Network {
   Network { faults, rng: random.new(faults.seed), links: List.filled(office_count, Link.up) }
 }
 
-pub fn Network.send(edit self, take messages: List<Message>) { @moving.append(messages) }
+pub fn Network.send(edit self, take messages: List<Message>) {
+  proved require every message in messages { message.office < @links.size }
+
+  @moving.append(messages)
+}
 
 pub fn Network.set_link(edit self, office: OfficeId, link: Link) {
+  proved require office < @links.size
   claim @carries_no_more_than(old self)
 
   @links[office] = link
@@ -50,6 +58,8 @@ pub fn Network.set_link(edit self, office: OfficeId, link: Link) {
 
 // True if the message would get through now, given enough tries.
 pub fn Network.can_carry(self, message: Message) -> Bool {
+  proved require message.office < @links.size
+
   match @links[message.office] {
     :up => true
     :down | :slow => false
@@ -67,14 +77,14 @@ pub fn Network.receive(edit self) -> Message? {
     if @links[message.office] is :slow {
       @held.push(message)
     } else if not @can_carry(message) or @rng.below(100) < @faults.loss {
-      @traffic.lost += 1
+      @traffic.lost = one_more(@traffic.lost)
     } else {
       if @rng.below(100) < @faults.repeats {
         @moving.push(message)
-        @traffic.repeated += 1
+        @traffic.repeated = one_more(@traffic.repeated)
       }
 
-      @traffic.delivered += 1
+      @traffic.delivered = one_more(@traffic.delivered)
       return message
     }
   }

@@ -48,6 +48,8 @@ pub fn Poll.requests(self, client: Client) -> List<Message> {
 
 // A late reply to the same client's earlier poll counts only if its gap spans this place too.
 pub fn Poll.record(edit self, office: OfficeId, gap: Gap) {
+  proved require office < @replies.size
+
   if gap.spans(@place) { @replies[office] = gap }
 }
 
@@ -57,12 +59,13 @@ pub fn Poll.has_majority(self) -> Bool {
 
 // The newest vote on a name that every reply speaks for.
 pub fn Poll.winner(self, name: Name) -> Vote {
+  proved require @speaks_for(name)
   claim @is_winner(name, result)
 
   var newest = Vote { version: 0, wording: none }
   for reply in @replies {
     gap = reply else continue
-    vote = gap.vote(name) else panic("the name is beyond a reply's gap")
+    vote = gap.vote(name) else never
     if vote.version > newest.version { newest = vote }
   }
 

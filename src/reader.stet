@@ -14,6 +14,7 @@ pub type Reader {
   pub readonly live_names: List<Name> = [],
   pub readonly decided: List<Poll> = [],  // Kept to show the versions behind the answer.
 }
+  claim if @query is :lookup(name) { @poll.place == :before(name) }
 
 // What a reply led to. After `next_poll` there are new requests to send.
 pub type Progress = waiting | next_poll | answered(Answer)
@@ -31,6 +32,7 @@ pub fn Reader.new(query: Query, office_count: Size) -> Reader {
 pub fn Reader.requests(self, client: Client) -> List<Message> { @poll.requests(client) }
 
 pub fn Reader.receive(edit self, office: OfficeId, gap: Gap) -> Progress {
+  proved require office < @poll.replies.size
   claim @query == old @query
   claim if result is :answered(_) { @poll.has_majority() }
   claim is_sound_step(old self, office, gap, self, result)

@@ -8,6 +8,11 @@ import ./poll { Poll }
 import ./simulation { Reading, Simulation }
 
 pub fn of_reading(reading: Reading, offices: [Text]) -> List<Text> {
+  proved require reading.reader.poll.replies.size == offices.size
+  proved require if reading.answer is some(answer) {
+    (reading.reader.query is :listing) == (answer is :names(_))
+  }
+
   reader = reading.reader
   match (reader.query, reading.answer) {
     (_, none) => ["no answer: {replies_so_far(reader.poll, offices)}"]
@@ -25,11 +30,13 @@ pub fn of_reading(reading: Reading, offices: [Text]) -> List<Text> {
       headline = if names.is_empty() { count } else { "{count}: {names.join(" ")}" }
       [headline] + vote_table(reader.decided.map(poll => search_row(poll)), offices)
     }
-    else => panic("an answer is of the same kind as its query")
+    else => never
   }
 }
 
 pub fn of_complete_edit(job: Job, offices: [Text]) -> List<Text> {
+  proved require job.stage is :writing(_, _), job.stage.office_count() == offices.size
+
   headline = "{title(job)} is complete: {state_of(job, offices)}"
   :delete(name) = job.change else return [headline]
 
@@ -38,17 +45,21 @@ pub fn of_complete_edit(job: Job, offices: [Text]) -> List<Text> {
   above = job.decided.filter(poll => poll.side is :above)
   var lines: List<Text> = [headline, "the votes before it wrote:"]
   lines.append(vote_table((below + above).map(poll => search_row(poll)), offices))
-  if above[0].winner(name).wording is none { lines.push("{name} was already absent") }
+  if job.decided[0].winner(name).wording is none { lines.push("{name} was already absent") }
   lines
 }
 
 pub fn of_edit_in_progress(job: Job, offices: [Text]) -> Text {
+  proved require job.stage.office_count() == offices.size
+
   "{title(job)} is in progress: {state_of(job, offices)}"
 }
 
 pub fn of_refusal(in_progress: Job) -> Text { "refused: {title(in_progress)} is still in progress" }
 
 pub fn of_offices(simulation: Simulation, offices: [Text]) -> List<Text> {
+  proved require simulation.office_count() == offices.size
+
   var rows = List<List<Text>>()
   for id, office in simulation.cluster.offices {
     rows.push([offices[id], link_word(simulation.network.links[id]), contents(office.directory)])
@@ -70,6 +81,8 @@ fn title(job: Job) -> Text {
 }
 
 fn state_of(job: Job, offices: [Text]) -> Text {
+  proved require job.stage.office_count() == offices.size
+
   match job.stage {
     :finding_above(poll) | :finding_below(poll, _) => {
       "looking for neighbors, but {replies_so_far(poll, offices)}"
@@ -79,11 +92,15 @@ fn state_of(job: Job, offices: [Text]) -> Text {
 }
 
 fn replies_so_far(poll: Poll, offices: [Text]) -> Text {
+  proved require poll.replies.size == offices.size
+
   replied = chosen(offices, poll.replies.map(reply => reply is not none))
   "{replied} replied, which isn't a majority of {offices.size}"
 }
 
 fn chosen(offices: [Text], is_chosen: [Bool]) -> Text {
+  proved require is_chosen.size == offices.size
+
   var names = List<Text>()
   for id, name in offices {
     if is_chosen[id] { names.push(name) }
@@ -105,6 +122,8 @@ fn written(write: Write) -> Text {
 
 // A row of a table of votes has a name, the verdict on it, and then a cell for each office.
 fn name_row(poll: Poll, name: Name) -> List<Text> {
+  proved require poll.speaks_for(name)
+
   verdict = if poll.winner(name).wording is none { "absent" } else { "live" }
   [name, verdict] + cells(poll, gap => vote_cell(gap, name))
 }
@@ -120,12 +139,14 @@ fn search_row(poll: Poll) -> List<Text> {
   }
 }
 
-fn cells(poll: Poll, describe: fn(Gap) -> Text) -> List<Text> {
+inline fn cells(poll: Poll, describe: fn(Gap) -> Text) -> List<Text> {
   poll.replies.map(reply => if reply is some(gap) { describe(gap) } else { "-" })
 }
 
 fn vote_cell(gap: Gap, name: Name) -> Text {
-  vote = gap.vote(name) else panic("every reply speaks for the name that its poll decided")
+  proved require gap.vote(name) is not none
+
+  vote = gap.vote(name) else never
   if vote.wording is none { "gap v{vote.version}" } else { "entry v{vote.version}" }
 }
 

@@ -11,6 +11,10 @@ pub type Command = change(Edit) | ask(Query) | set_link(OfficeId, Link) | show
 pub data Step { text: Text, command: Command }
 pub data Script { offices: List<Text>, steps: List<Step> }
 
+pub spec fn Command.fits(self, office_count: Size) -> Bool {
+  if self is :set_link(office, _) { office < office_count }
+}
+
 pub type Problem =
   | unknown_command(Text)
   | usage(Text)

@@ -7,6 +7,8 @@ import ./script { Command, Script }
 import ./simulation { Simulation }
 
 pub fn play<E>(script: Script, faults: Faults, write: fn([u8]) fails E) {
+  proved require every step in script.steps { step.command.fits(script.offices.size) }
+
   var simulation = Simulation.new(script.offices.size, faults)
   for step in script.steps {
     write(printable(["> {step.text}"] + run(edit simulation, step.command, script.offices)))
@@ -16,6 +18,8 @@ pub fn play<E>(script: Script, faults: Faults, write: fn([u8]) fails E) {
 }
 
 fn run(edit simulation: Simulation, command: Command, offices: [Text]) -> List<Text> {
+  proved require simulation.office_count() == offices.size, command.fits(offices.size)
+
   match command {
     :change(change) => {
       completed = simulation.make_edit(change) catch busy {
@@ -32,12 +36,17 @@ fn run(edit simulation: Simulation, command: Command, offices: [Text]) -> List<T
 
 // Describes the edit that has just completed, or else the one in progress, if there is either.
 fn edit_status(completed: Job?, simulation: Simulation, offices: [Text]) -> List<Text> {
+  proved require simulation.office_count() == offices.size
+  proved require if completed is some(job) { simulation.cluster.has_completed(job) }
+
   if completed is some(job) { return report.of_complete_edit(job, offices) }
   in_progress = simulation.cluster.editor.job else return []
   [report.of_edit_in_progress(in_progress, offices)]
 }
 
 fn summary(simulation: Simulation, offices: [Text]) -> List<Text> {
+  proved require simulation.office_count() == offices.size
+
   var lines: List<Text> = [""]
   lines.append(edit_status(none, simulation, offices))
   lines.push(report.of_traffic(simulation.network.traffic, simulation.network.held.size))

@@ -9,8 +9,10 @@ import ./reader { Answer, Query, Reader }
 
 pub type Simulation { pub readonly cluster: Cluster, pub readonly network: Network }
   claim every message: Message { not @network.carries(message) or @cluster.sent.has(message) }
+  claim @network.links.size == @office_count()
   // An edit that's complete stays complete.
   claim every method { @completed() >= (old self).completed() }
+  claim every method { @office_count() == (old self).office_count() }
 
 // A read has no answer if it couldn't reach a majority.
 pub data Reading { reader: Reader, answer: Answer? }
@@ -23,8 +25,10 @@ pub spec fn Simulation.edits(self) -> [Edit] { @cluster.past.edits }
 
 pub spec fn Simulation.completed(self) -> Size { @cluster.editor.completed }
 
+pub spec fn Simulation.office_count(self) -> Size { @cluster.offices.size }
+
 pub fn Simulation.new(office_count: Size, faults: Faults) -> Simulation {
-  claim result.edits().is_empty()
+  claim result.edits().is_empty(), result.office_count() == office_count
 
   Simulation { cluster: Cluster.new(office_count), network: Network.new(office_count, faults) }
 }
@@ -33,9 +37,7 @@ pub fn Simulation.new(office_count: Size, faults: Faults) -> Simulation {
 pub fn Simulation.make_edit(edit self, change: Edit) -> Job? {
   claim fails == (old @cluster.editor.job is not none)
   claim @edits() == if fails { (old self).edits() } else { (old self).edits() + [change] }
-  claim if succeeds and result is some(job) {
-    job.is_confirmed() and job.version == @completed() == @edits().size
-  }
+  claim if succeeds and result is some(job) { @cluster.has_completed(job) }
 
   @cluster.begin_edit(change)
   @settle().job
@@ -43,10 +45,9 @@ pub fn Simulation.make_edit(edit self, change: Edit) -> Job? {
 
 // Returns the edit in progress, if the new link let it complete.
 pub fn Simulation.set_link(edit self, office: OfficeId, link: Link) -> Job? {
+  proved require office < @office_count()
   claim @edits() == (old self).edits()
-  claim if result is some(job) {
-    job.is_confirmed() and job.version == @completed() == @edits().size
-  }
+  claim if result is some(job) { @cluster.has_completed(job) }
 
   @network.set_link(office, link)
   @settle().job
@@ -55,22 +56,21 @@ pub fn Simulation.set_link(edit self, office: OfficeId, link: Link) -> Job? {
 // An edit in progress can't complete meanwhile, since it has already got as far as the links allow.
 pub fn Simulation.ask(edit self, query: Query) -> Reading {
   claim @edits() == (old self).edits()
+  claim result.reader.query == query, result.reader.poll.replies.size == @office_count()
   claim if result.answer is some(answer) {
-    is_right(@edits(), (old self).completed(), query, answer)
+    result.reader.poll.has_majority() and is_right(@edits(), (old self).completed(), query, answer)
   }
 
   id = @cluster.begin_read(query)
   if @settle().readings.get(id) is some(reading) { return reading }
-  reader = @cluster.abandon_read(id) else panic("a read without an answer is still open")
+  reader = @cluster.abandon_read(id) else never
   Reading { reader, answer: none }
 }
 
 spec fn Simulation.stands_behind(self, finished: Finished) -> Bool {
-  (if finished.job is some(job) {
-    job.is_confirmed() and job.version == @completed() == @edits().size
-  })
+  (if finished.job is some(job) { @cluster.has_completed(job) })
     and every id, reading in finished.readings {
-      reading.answer is some(answer) and is_right_answer(@cluster.past, id, answer)
+      reading.answer is some(answer) and is_right_answer(@cluster.past, id, reading.reader, answer)
     }
 }
 
@@ -79,10 +79,16 @@ spec fn Simulation.stands_behind(self, finished: Finished) -> Bool {
 fn Simulation.settle(edit self) -> Finished {
   claim @cluster.continues(old @cluster)
   claim @stands_behind(result)
+  claim every id, _ in old @cluster.readers { @cluster.readers.has(id) or result.readings.has(id) }
 
   var finished = Finished {}
   @network.send(@cluster.send_requests())
   loop {
+    invariant @cluster.continues(old @cluster), @stands_behind(finished)
+    invariant every id, _ in old @cluster.readers {
+      @cluster.readers.has(id) or finished.readings.has(id)
+    }
+
     if @network.receive() is some(message) {
       match @cluster.deliver(message) {
         :send(messages) => @network.send(messages)
