@@ -5,7 +5,7 @@ import ./counts { one_more }
 import ./directory { Version }
 import ./editor { Edit, Editor, Job }
 import ./history { is_right }
-import ./messages { Message, OfficeId, ReaderId, Reply, Request }
+import ./messages { Client, Message, OfficeId, ReaderId, Reply, Request }
 import ./office { Office }
 import ./reader { Answer, Query, Reader }
 import ./proofs/edits { is_sound_editor, is_sound_reply }
@@ -27,6 +27,7 @@ pub type Cluster {
   claim is_sound_editor(@past, @editor)
   claim every id, office in @offices { is_sound_office(@past, id, office) }
   claim every id, reader in @readers { is_open_read(@past, id, reader) }
+  claim every _, reader in @readers { not reader.poll.has_majority() }
   claim every message in @sent { is_sound_message(@past, message) }
 
 // What delivering a message led to.
@@ -66,11 +67,33 @@ spec fn Cluster.stands_behind(self, outcome: Outcome) -> Bool {
   }
 }
 
-// A read stays open until it's answered.
-spec fn Cluster.keeps_reads(self, before: Cluster, outcome: Outcome) -> Bool {
-  every id: ReaderId {
+// A read stays open until it's answered, and an edit until it's complete.
+spec fn Cluster.drops_nothing(self, before: Cluster, outcome: Outcome) -> Bool {
+  keeps_edit = if outcome is :edited(_) {
+    before.editor.job is not none and @editor.job is none
+  } else {
+    (@editor.job is none) == (before.editor.job is none)
+  }
+
+  keeps_edit and every id: ReaderId {
     is_answered = outcome is :answered(answered, _, _) and answered == id
     @readers.has(id) == (before.readers.has(id) and not is_answered)
+  }
+}
+
+pub spec fn Cluster.is_busy(self, client: Client) -> Bool {
+  match client {
+    :editor(version) => @editor.job?.version == version
+    :reader(id) => @readers.has(id)
+  }
+}
+
+// The message is a request that still lacks a reply, or a reply that would count.
+pub spec fn Cluster.awaits(self, message: Message) -> Bool {
+  match message.client {
+    :editor(_) => @editor.awaits(message)
+    :reader(id) =>
+      @readers.get(id) is some(reader) and reader.poll.awaits(message.office, message.body)
   }
 }
 
@@ -87,7 +110,7 @@ pub fn Cluster.new(office_count: Size) -> Cluster {
 pub fn Cluster.begin_edit(edit self, change: Edit) {
   claim fails == (old @editor.job is not none)
   claim @past.edits == if fails { old @past.edits } else { old @past.edits + [change] }
-  claim @sent == old @sent, @editor.completed == old @editor.completed
+  claim @sent == old @sent, @editor.completed == old @editor.completed, @editor.job is not none
 
   @editor.begin(change)
   @past = proof_only(Past { ..@past, edits: @past.edits + [change] })
@@ -118,12 +141,19 @@ pub fn Cluster.abandon_read(edit self, id: ReaderId) -> Reader? {
 
 // What the clients send when they begin, and again whenever they tire of waiting.
 pub fn Cluster.send_requests(edit self) -> List<Message> {
-  claim @continues(old self), identical(@readers, old @readers)
+  claim @continues(old self), identical(@readers, old @readers), @editor == old @editor
   claim every message in result { @sent.has(message) }
+  claim every message: Message {
+    result.has(message) == (message.body is :request(_) and @awaits(message))
+  }
 
   var requests = @editor.requests()
   for id, reader in @readers {
     invariant every message in requests { is_sound_message(@past, message) }
+    invariant every message: Message {
+      is_done = not (message.client is :reader(other) and _rest.has(other))
+      requests.has(message) == (is_done and message.body is :request(_) and @awaits(message))
+    }
 
     requests.append(reader.requests(:reader(id)))
   }
@@ -134,7 +164,7 @@ pub fn Cluster.send_requests(edit self) -> List<Message> {
 
 pub fn Cluster.deliver(edit self, message: Message) -> Outcome {
   proved require @sent.has(message)
-  claim @continues(old self), @stands_behind(result), @keeps_reads(old self, result)
+  claim @continues(old self), @stands_behind(result), @drops_nothing(old self, result)
 
   match message.body {
     :request(request) => @deliver_to_office(message, request)
@@ -147,7 +177,7 @@ pub fn Cluster.deliver(edit self, message: Message) -> Outcome {
 
 fn Cluster.send(edit self, take messages: List<Message>) -> Outcome {
   proved require every message in messages { is_sound_message(@past, message) }
-  claim @continues(old self), @stands_behind(result), @keeps_reads(old self, result)
+  claim @continues(old self), @stands_behind(result), @drops_nothing(old self, result)
 
   @sent = proof_only(@sent + messages)
   :send(messages)
@@ -155,7 +185,7 @@ fn Cluster.send(edit self, take messages: List<Message>) -> Outcome {
 
 fn Cluster.deliver_to_office(edit self, message: Message, request: Request) -> Outcome {
   proved require is_sound_message(@past, message), message.body == :request(request)
-  claim @continues(old self), @stands_behind(result), @keeps_reads(old self, result)
+  claim @continues(old self), @stands_behind(result), @drops_nothing(old self, result)
 
   id = message.office
   reply = @offices[id].handle(request) else return :send([])
@@ -179,7 +209,7 @@ fn Cluster.deliver_to_editor(
   reply: Reply,
 ) -> Outcome {
   proved require is_sound_reply(@past, version, office, reply), office < @offices.size
-  claim @continues(old self), @stands_behind(result), @keeps_reads(old self, result)
+  claim @continues(old self), @stands_behind(result), @drops_nothing(old self, result)
 
   match @editor.receive(version, office, reply) {
     :waiting => :send([])
@@ -199,7 +229,7 @@ fn Cluster.deliver_to_reader(edit self, id: ReaderId, office: OfficeId, reply: R
     body: :reply(reply),
   })
 
-  claim @continues(old self), @stands_behind(result), @keeps_reads(old self, result)
+  claim @continues(old self), @stands_behind(result), @drops_nothing(old self, result)
 
   :gap(gap) = reply else never
   edit reader = @readers.get(id) else return :send([])

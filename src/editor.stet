@@ -1,7 +1,7 @@
 // The rules that the editor follows. It makes one edit at a time, and numbers them from 1.
 import ./counts { one_more }
 import ./directory { Entry, Gap, Name, Version }
-import ./messages { Client, Message, OfficeId, Reply, Write }
+import ./messages { Body, Client, Message, OfficeId, Reply, Write }
 import ./poll { Poll, is_majority }
 import ./proofs/edits {
   a_finding_outlasts_the_deletion, is_in_progress, is_sound_job, is_sound_reply, is_sound_stage,
@@ -40,7 +40,9 @@ pub type Editor {
   pub readonly completed: Version = 0,
   pub readonly job: Job? = none,
 }
-  claim if @job is some(job) { job.stage.office_count() == @office_count }
+  claim if @job is some(job) {
+    job.stage.office_count() == @office_count and not job.stage.has_majority()
+  }
 
 // What a reply led to. After `next_stage` there are new requests to send.
 pub type Progress = waiting | next_stage | complete(Job)
@@ -57,6 +59,28 @@ pub spec fn Stage.office_count(self) -> Int {
   match self {
     :finding_above(poll) | :finding_below(poll, _) => poll.replies.size
     :writing(_, stored_by) => stored_by.size
+  }
+}
+
+pub spec fn Stage.has_majority(self) -> Bool {
+  match self {
+    :finding_above(poll) | :finding_below(poll, _) => poll.has_majority()
+    :writing(_, stored_by) => 2 * stored_by.count(has_stored => has_stored) > stored_by.size
+  }
+}
+
+// The message is a request that still lacks a reply, or a reply that would count.
+pub spec fn Editor.awaits(self, message: Message) -> Bool {
+  @job is some(job)
+    and message.client == :editor(job.version)
+    and job.stage.awaits(message.office, message.body)
+}
+
+pub spec fn Stage.awaits(self, office: OfficeId, body: Body) -> Bool {
+  match self {
+    :finding_above(poll) | :finding_below(poll, _) => poll.awaits(office, body)
+    :writing(write, stored_by) => stored_by.get(office) == false
+      and (body == :request(:store(write)) or body is :reply(:stored))
   }
 }
 
@@ -118,6 +142,10 @@ fn start_writing(write: Write, office_count: Size) -> Stage {
 
 // The requests that still lack a reply. It's safe to send them any number of times.
 pub fn Editor.requests(self) -> List<Message> {
+  claim every message: Message {
+    result.has(message) == (message.body is :request(_) and @awaits(message))
+  }
+
   job = @job else return []
   client = Client.editor(job.version)
   match job.stage {
@@ -125,6 +153,11 @@ pub fn Editor.requests(self) -> List<Message> {
     :writing(write, stored_by) => {
       var requests = List<Message>()
       for office, has_stored in stored_by {
+        invariant every message: Message {
+          requests.has(message)
+            == (message.office < office and message.body is :request(_) and @awaits(message))
+        }
+
         if not has_stored {
           requests.push(Message { client, office, body: :request(:store(write)) })
         }
@@ -190,6 +223,7 @@ fn Job.receive_stored(edit self, office: OfficeId) -> Bool {
 fn Job.receive_gap(edit self, office: OfficeId, gap: Gap) -> Bool {
   proved require office < @stage.office_count()
   claim @version == old @version, @stage.office_count() == (old @stage).office_count()
+  claim if @stage.has_majority() { (old @stage).has_majority() }
   claim every past: Past {
     if past.is_valid()
         and is_sound_job(past, old self)
@@ -214,6 +248,7 @@ fn next_stage(stage: Stage, name: Name, version: Version) -> Stage {
   proved require if stage is :finding_above(poll) | :finding_below(poll, _) { poll.has_majority() }
   proved require is_well_formed(stage, name)
   claim is_well_formed(result, name), result.office_count() == stage.office_count()
+  claim stage is :writing(_, _) or not result.has_majority()
   claim every past: Past {
     if past.is_valid()
         and is_in_progress(past, :delete(name), version)
@@ -242,6 +277,7 @@ fn search(poll: Poll, deleted: Name) -> Search {
   proved require poll.has_majority()
   claim match result {
     :keep_looking(next) => next.side == poll.side
+      and not next.has_majority()
       and next.replies.size == poll.replies.size
       and every name: Name {
         if next.is_ahead(name) { poll.is_ahead(name) }

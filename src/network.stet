@@ -28,6 +28,13 @@ pub type Network {
   claim every message in @moving { message.office < @links.size }
   claim every message in @held { message.office < @links.size }
 
+// More than half of the offices can be read from, or written to.
+pub spec fn can_read(links: [Link]) -> Bool {
+  2 * links.count(link => link is :up | :read_only) > links.size
+}
+
+pub spec fn can_write(links: [Link]) -> Bool { 2 * links.count(link => link is :up) > links.size }
+
 // The claims below say that the network never makes up a message.
 pub spec fn Network.carries(self, message: Message) -> Bool {
   @moving.has(message) or @held.has(message)
@@ -70,7 +77,7 @@ pub fn Network.can_carry(self, message: Message) -> Bool {
 // Returns the next message to arrive, or none once the network is quiet.
 pub fn Network.receive(edit self) -> Message? {
   claim @carries_no_more_than(old self)
-  claim if result is some(message) { (old self).carries(message) }
+  claim if result is some(message) { (old self).carries(message) and @can_carry(message) }
 
   while not @moving.is_empty() {
     message = @moving.swap_remove(@rng.below(@moving.size))

@@ -1,7 +1,7 @@
 // One majority read: a client asks each office for its gap at one place, and the highest version
 // wins. Any two majorities share an office, so some reply knows of each completed edit.
 import ./directory { Entry, Gap, Name, Place, Vote }
-import ./messages { Client, Message, OfficeId }
+import ./messages { Body, Client, Message, OfficeId }
 
 pub type Side = below | above
 
@@ -36,8 +36,23 @@ pub fn Poll.past(self, name: Name) -> Poll {
 
 // The requests for the offices that haven't replied yet.
 pub fn Poll.requests(self, client: Client) -> List<Message> {
+  claim every message: Message {
+    result.has(message)
+      == (message.client == client
+        and message.body is :request(_)
+        and @awaits(message.office, message.body))
+  }
+
   var requests = List<Message>()
   for office, reply in @replies {
+    invariant every message: Message {
+      requests.has(message)
+        == (message.office < office
+          and message.client == client
+          and message.body is :request(_)
+          and @awaits(message.office, message.body))
+    }
+
     if reply is none {
       requests.push(Message { client, office, body: :request(:gap_at(@place)) })
     }
@@ -54,6 +69,8 @@ pub fn Poll.record(edit self, office: OfficeId, gap: Gap) {
 }
 
 pub fn Poll.has_majority(self) -> Bool {
+  claim result == (2 * @replies.count(reply => reply is not none) > @replies.size)
+
   is_majority(@replies.count(reply => reply is not none), @replies.size)
 }
 
@@ -117,6 +134,14 @@ pub fn is_nearer(name: Name, other: Name, side: Side) -> Bool {
 // The rest defines terms for claims.
 
 pub spec fn Poll.is_ahead(self, name: Name) -> Bool { @place.follows(name) == (@side is :below) }
+
+// The office hasn't replied yet, and this is the request for it, or a reply that would count.
+pub spec fn Poll.awaits(self, office: OfficeId, body: Body) -> Bool {
+  office < @replies.size and @replies[office] is none and match body {
+    :request(request) => request == :gap_at(@place)
+    :reply(reply) => reply is :gap(gap) and gap.spans(@place)
+  }
+}
 
 pub spec fn Poll.speaks_for(self, name: Name) -> Bool {
   every reply in @replies {

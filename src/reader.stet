@@ -34,7 +34,7 @@ pub fn Reader.requests(self, client: Client) -> List<Message> { @poll.requests(c
 pub fn Reader.receive(edit self, office: OfficeId, gap: Gap) -> Progress {
   proved require office < @poll.replies.size
   claim @query == old @query
-  claim if result is :answered(_) { @poll.has_majority() }
+  claim (result is :answered(_)) == @poll.has_majority()
   claim is_sound_step(old self, office, gap, self, result)
 
   @poll.record(office, gap)

@@ -4,8 +4,9 @@ import ./cluster { Cluster, is_right_answer }
 import ./editor { Edit, Job }
 import ./history { is_right }
 import ./messages { Message, OfficeId, ReaderId }
-import ./network { Faults, Link, Network }
+import ./network { Faults, Link, Network, can_read, can_write }
 import ./reader { Answer, Query, Reader }
+import ./proofs/progress { only_an_outage_stalls }
 
 pub type Simulation { pub readonly cluster: Cluster, pub readonly network: Network }
   claim every message: Message { not @network.carries(message) or @cluster.sent.has(message) }
@@ -38,6 +39,9 @@ pub fn Simulation.make_edit(edit self, change: Edit) -> Job? {
   claim fails == (old @cluster.editor.job is not none)
   claim @edits() == if fails { (old self).edits() } else { (old self).edits() + [change] }
   claim if succeeds and result is some(job) { @cluster.has_completed(job) }
+  claim if succeeds { (result is none) == (@cluster.editor.job is not none) }
+  claim if succeeds and can_write(@network.links) { result is not none }
+  claim @network.links == old @network.links
 
   @cluster.begin_edit(change)
   @settle().job
@@ -47,7 +51,11 @@ pub fn Simulation.make_edit(edit self, change: Edit) -> Job? {
 pub fn Simulation.set_link(edit self, office: OfficeId, link: Link) -> Job? {
   proved require office < @office_count()
   claim @edits() == (old self).edits()
+  claim @network.links == (old @network.links).with_item_at(office, link)
   claim if result is some(job) { @cluster.has_completed(job) }
+  claim (result is not none)
+    == (old @cluster.editor.job is not none and @cluster.editor.job is none)
+  claim if can_write(@network.links) { @cluster.editor.job is none }
 
   @network.set_link(office, link)
   @settle().job
@@ -56,6 +64,8 @@ pub fn Simulation.set_link(edit self, office: OfficeId, link: Link) -> Job? {
 // An edit in progress can't complete meanwhile, since it has already got as far as the links allow.
 pub fn Simulation.ask(edit self, query: Query) -> Reading {
   claim @edits() == (old self).edits()
+  claim @network.links == old @network.links
+  claim if can_read(@network.links) { result.answer is not none }
   claim result.reader.query == query, result.reader.poll.replies.size == @office_count()
   claim if result.answer is some(answer) {
     result.reader.poll.has_majority() and is_right(@edits(), (old self).completed(), query, answer)
@@ -78,13 +88,26 @@ spec fn Simulation.stands_behind(self, finished: Finished) -> Bool {
 // ones would go on for ever, but here they stop when no request could get through.
 fn Simulation.settle(edit self) -> Finished {
   claim @cluster.continues(old @cluster)
-  claim @stands_behind(result)
+  claim @stands_behind(result), @network.links == old @network.links
+  claim (result.job is not none)
+    == (old @cluster.editor.job is not none and @cluster.editor.job is none)
+
+  // It only stops short for want of a majority.
+  claim if can_read(@network.links) {
+    every id: ReaderId { not @cluster.readers.has(id) }
+  }
+
+  claim if can_write(@network.links) { @cluster.editor.job is none }
   claim every id, _ in old @cluster.readers { @cluster.readers.has(id) or result.readings.has(id) }
 
   var finished = Finished {}
   @network.send(@cluster.send_requests())
   loop {
     invariant @cluster.continues(old @cluster), @stands_behind(finished)
+    invariant @network.links == old @network.links
+    invariant if old @cluster.editor.job is none { @cluster.editor.job is none }
+    invariant (finished.job is not none)
+      == (old @cluster.editor.job is not none and @cluster.editor.job is none)
     invariant every id, _ in old @cluster.readers {
       @cluster.readers.has(id) or finished.readings.has(id)
     }
@@ -97,7 +120,11 @@ fn Simulation.settle(edit self) -> Finished {
       }
     } else {
       retries = @cluster.send_requests()
-      if not retries.any(request => @network.can_carry(request)) { return finished }
+      if not retries.any(request => @network.can_carry(request)) {
+        proof only_an_outage_stalls(@cluster, @network.links)
+        return finished
+      }
+
       @network.send(retries)
     }
   }
