@@ -3,6 +3,7 @@ import ./counts { one_more }
 import ./directory { Entry, Gap, Name, Version }
 import ./messages { Body, Client, Message, OfficeId, Reply, Write }
 import ./poll { Poll, is_majority }
+import ./proofs/backlog { a_search_gets_nearer, polls_left, rounds_left, stage_backlog }
 import ./proofs/edits {
   a_finding_outlasts_the_deletion, is_in_progress, is_sound_job, is_sound_reply, is_sound_stage,
   is_sound_turn,
@@ -192,6 +193,23 @@ pub fn Editor.receive(edit self, version: Version, office: OfficeId, reply: Repl
     }
   }
 
+  // No reply sets it back, and one that it awaits takes it forward.
+  claim every past: Past {
+    if past.is_valid()
+        and old @job is some(before)
+        and is_sound_job(past, before)
+        and is_sound_reply(past, version, office, reply)
+        and @job is some(after) {
+      gain = stage_backlog(past.edits, before.stage) - stage_backlog(past.edits, after.stage)
+      gain
+        >= if version == before.version and before.stage.awaits(office, :reply(reply)) {
+          1
+        } else {
+          0
+        }
+    }
+  }
+
   edit job = @job else return :waiting
   if version != job.version { return :waiting }
 
@@ -221,14 +239,16 @@ fn Job.receive_stored(edit self, office: OfficeId) -> Bool {
 
 // Returns true if this reply decided a poll.
 fn Job.receive_gap(edit self, office: OfficeId, gap: Gap) -> Bool {
-  proved require office < @stage.office_count()
+  proved require office < @stage.office_count(), not @stage.has_majority()
   claim @version == old @version, @stage.office_count() == (old @stage).office_count()
-  claim if @stage.has_majority() { (old @stage).has_majority() }
+  claim not @stage.has_majority()
   claim every past: Past {
     if past.is_valid()
         and is_sound_job(past, old self)
         and is_sound_reply(past, @version, office, :gap(gap)) {
+      gain = stage_backlog(past.edits, old @stage) - stage_backlog(past.edits, @stage)
       is_sound_job(past, self)
+        and gain >= if (old @stage).awaits(office, :reply(:gap(gap))) { 1 } else { 0 }
     }
   }
 
@@ -254,6 +274,8 @@ fn next_stage(stage: Stage, name: Name, version: Version) -> Stage {
         and is_in_progress(past, :delete(name), version)
         and is_sound_stage(past, :delete(name), version, stage) {
       is_sound_stage(past, :delete(name), version, result)
+        and (stage is :writing(_, _)
+          or rounds_left(past.edits, result) < rounds_left(past.edits, stage))
     }
   }
 
@@ -288,9 +310,17 @@ fn search(poll: Poll, deleted: Name) -> Search {
   }
 
   claim is_sound_turn(poll, deleted, result)
+  claim every past: Past {
+    every completed: Size {
+      if past.is_honest_poll(completed, poll) and result is :keep_looking(next) {
+        polls_left(past.edits, next) < polls_left(past.edits, poll)
+      }
+    }
+  }
 
   finding = poll.nearest()
   proof a_finding_outlasts_the_deletion(poll, deleted, finding)
+  proof a_search_gets_nearer(poll, finding)
   match finding {
     :live(entry) if entry.name != deleted => :neighbor(entry)
     :live(_) => :keep_looking(poll.past(deleted))

@@ -100,7 +100,7 @@ pub fn Poll.nearest(self) -> Finding {
 }
 
 fn Poll.nearest_name(self) -> Name? {
-  claim if result is some(name) { @is_ahead(name) }
+  claim if result is some(name) { @is_ahead(name) and @has_entry(name) }
   claim every reply in @replies {
     if reply is some(gap) and end_of(gap, @side) is some(entry) {
       result is some(name) and not is_nearer(entry.name, name, @side)
@@ -149,6 +149,18 @@ pub spec fn Poll.speaks_for(self, name: Name) -> Bool {
   }
 }
 
+pub spec fn Poll.has_entry(self, name: Name) -> Bool {
+  any reply in @replies { reply is some(gap) and gap.vote(name)?.wording is not none }
+}
+
+pub spec fn Finding.name(self) -> Name? {
+  match self {
+    :live(entry) => entry.name
+    :ghost(name) => name
+    :end => none
+  }
+}
+
 pub spec fn Poll.is_in_every_gap(self, name: Name) -> Bool {
   every reply in @replies {
     if reply is some(gap) { gap.covers(name) }
@@ -183,7 +195,7 @@ pub spec fn Poll.is_nearest(self, finding: Finding) -> Bool {
     :end => true
   }
 
-  is_decided and every name: Name {
+  is_decided and (if finding.name() is some(found) { @has_entry(found) }) and every name: Name {
     if @skips(finding, name) { @is_in_every_gap(name) }
   }
 }

@@ -2,7 +2,9 @@
 import ./directory { Gap, Name, Vote }
 import ./messages { Client, Message, OfficeId }
 import ./poll { Poll }
-import ./proofs/readers { a_listing_moves_on, is_sound_step }
+import ./proofs/backlog { a_search_gets_nearer, reader_backlog }
+import ./proofs/readers { a_listing_moves_on, is_sound_reader, is_sound_step }
+import ./proofs/votes { Past }
 
 pub type Query = lookup(Name) | listing
 pub type Answer = clause(Vote) | names(List<Name>)
@@ -32,10 +34,20 @@ pub fn Reader.new(query: Query, office_count: Size) -> Reader {
 pub fn Reader.requests(self, client: Client) -> List<Message> { @poll.requests(client) }
 
 pub fn Reader.receive(edit self, office: OfficeId, gap: Gap) -> Progress {
-  proved require office < @poll.replies.size
+  proved require office < @poll.replies.size, not @poll.has_majority()
   claim @query == old @query
   claim (result is :answered(_)) == @poll.has_majority()
   claim is_sound_step(old self, office, gap, self, result)
+
+  // No reply sets it back, and one that it awaits takes it forward.
+  claim every past: Past {
+    every completed: Size {
+      if is_sound_reader(past, completed, old self) and past.is_honest_gap(completed, office, gap) {
+        gain = reader_backlog(past.edits, old self) - reader_backlog(past.edits, self)
+        gain >= if (old @poll).awaits(office, :reply(:gap(gap))) { 1 } else { 0 }
+      }
+    }
+  }
 
   @poll.record(office, gap)
   if not @poll.has_majority() { return :waiting }
@@ -45,6 +57,7 @@ pub fn Reader.receive(edit self, office: OfficeId, gap: Gap) -> Progress {
 
   finding = @poll.nearest()
   proof a_listing_moves_on(@poll, @live_names, finding)
+  proof a_search_gets_nearer(@poll, finding)
   match finding {
     :live(entry) => {
       @live_names.push(entry.name)
