@@ -8,6 +8,7 @@ import ./history { is_right }
 import ./messages { Client, Message, OfficeId, ReaderId, Reply, Request }
 import ./office { Office }
 import ./reader { Answer, Query, Reader }
+import ./proofs/backlog { reader_backlog, stage_backlog }
 import ./proofs/edits { is_sound_editor, is_sound_reply }
 import ./proofs/offices { is_sound_office }
 import ./proofs/runs {
@@ -97,6 +98,39 @@ pub spec fn Cluster.awaits(self, message: Message) -> Bool {
   }
 }
 
+// The most replies that a client could still need, as long as no other edit begins.
+pub spec fn Cluster.backlog(self, client: Client) -> Int {
+  claim result >= 0
+
+  match client {
+    :editor(version) => if @editor.job is some(job) and job.version == version {
+      1 + stage_backlog(@past.edits, job.stage)
+    } else {
+      0
+    }
+    :reader(id) => if @readers.get(id) is some(reader) {
+      1 + reader_backlog(@past.edits, reader)
+    } else {
+      0
+    }
+  }
+}
+
+// No message sets any client back. An awaited request gets a reply that counts, and such a reply
+// shortens its client's backlog.
+spec fn Cluster.advances(self, before: Cluster, message: Message, outcome: Outcome) -> Bool {
+  is_served = match message.body {
+    :request(_) => outcome is :send([reply])
+      and reply.client == message.client
+      and reply.body is :reply(_)
+      and @awaits(reply)
+    :reply(_) => @backlog(message.client) < before.backlog(message.client)
+  }
+
+  (is_served or not before.awaits(message))
+    and every client: Client { @backlog(client) <= before.backlog(client) }
+}
+
 pub fn Cluster.new(office_count: Size) -> Cluster {
   claim result.past.edits.is_empty(), result.offices.size == office_count
 
@@ -165,6 +199,7 @@ pub fn Cluster.send_requests(edit self) -> List<Message> {
 pub fn Cluster.deliver(edit self, message: Message) -> Outcome {
   proved require @sent.has(message)
   claim @continues(old self), @stands_behind(result), @drops_nothing(old self, result)
+  claim @advances(old self, message, result)
 
   match message.body {
     :request(request) => @deliver_to_office(message, request)
@@ -177,7 +212,8 @@ pub fn Cluster.deliver(edit self, message: Message) -> Outcome {
 
 fn Cluster.send(edit self, take messages: List<Message>) -> Outcome {
   proved require every message in messages { is_sound_message(@past, message) }
-  claim @continues(old self), @stands_behind(result), @drops_nothing(old self, result)
+  claim @continues(old self), @stands_behind(result), result == :send(messages)
+  claim identical(@readers, old @readers), @editor == old @editor
 
   @sent = proof_only(@sent + messages)
   :send(messages)
@@ -186,6 +222,7 @@ fn Cluster.send(edit self, take messages: List<Message>) -> Outcome {
 fn Cluster.deliver_to_office(edit self, message: Message, request: Request) -> Outcome {
   proved require is_sound_message(@past, message), message.body == :request(request)
   claim @continues(old self), @stands_behind(result), @drops_nothing(old self, result)
+  claim @advances(old self, message, result)
 
   id = message.office
   reply = @offices[id].handle(request) else return :send([])
@@ -210,6 +247,11 @@ fn Cluster.deliver_to_editor(
 ) -> Outcome {
   proved require is_sound_reply(@past, version, office, reply), office < @offices.size
   claim @continues(old self), @stands_behind(result), @drops_nothing(old self, result)
+  claim @advances(
+    old self,
+    Message { client: :editor(version), office, body: :reply(reply) },
+    result,
+  )
 
   match @editor.receive(version, office, reply) {
     :waiting => :send([])
@@ -230,6 +272,7 @@ fn Cluster.deliver_to_reader(edit self, id: ReaderId, office: OfficeId, reply: R
   })
 
   claim @continues(old self), @stands_behind(result), @drops_nothing(old self, result)
+  claim @advances(old self, Message { client: :reader(id), office, body: :reply(reply) }, result)
 
   :gap(gap) = reply else never
   edit reader = @readers.get(id) else return :send([])

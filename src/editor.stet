@@ -180,6 +180,7 @@ pub fn Editor.receive(edit self, version: Version, office: OfficeId, reply: Repl
   }
 
   claim if old @job is none { result is :waiting }
+  claim if @job is some(job) { job.version == old @job?.version }
   claim every past: Past {
     if past.is_valid()
         and old @job is some(before)

@@ -15,9 +15,12 @@ pub spec fn Office.has_applied(self, write: Write, before: Office) -> Bool {
 
 pub spec fn Office.has_handled(self, request: Request, before: Office, reply: Reply) -> Bool {
   match request {
-    :gap_at(_) => self == before and reply is :gap(gap) and every name: Name {
-      if gap.vote(name) is some(vote) { vote == @directory.vote(name) }
-    }
+    :gap_at(place) => self == before
+      and reply is :gap(gap)
+      and gap.spans(place)
+      and every name: Name {
+        if gap.vote(name) is some(vote) { vote == @directory.vote(name) }
+      }
     :store(write) => @has_applied(write, before) and reply is :stored
   }
 }

@@ -35,7 +35,7 @@ pub spec fn has_heard(edits: [Edit], office: Office, version: Version) -> Bool {
 }
 
 pub spec fn is_truthful(edits: [Edit], office: Office) -> Bool {
-  every name: Name {
+  office.newest <= edits.size and every name: Name {
     office.directory.vote(name).version <= office.newest
       and is_true(edits, name, office.directory.vote(name))
   }
