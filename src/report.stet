@@ -6,12 +6,20 @@ import ./messages { Write }
 import ./network { Link, Traffic }
 import ./poll { Poll }
 import ./simulation { Reading, Simulation }
+import ./transcript { confirmation, in_words, states_answer, those_of, title_of }
 
 pub fn of_reading(reading: Reading, offices: [Text]) -> List<Text> {
   proved require reading.reader.poll.replies.size == offices.size
   proved require if reading.answer is some(answer) {
     (reading.reader.query is :listing) == (answer is :names(_))
   }
+
+  claim result.size > 0
+    and if reading.answer is some(answer) {
+      states_answer(result[0], reading.reader.query, answer)
+    } else {
+      result.size == 1 and result[0].starts_with("no answer: ")
+    }
 
   reader = reading.reader
   match (reader.query, reading.answer) {
@@ -36,6 +44,11 @@ pub fn of_reading(reading: Reading, offices: [Text]) -> List<Text> {
 
 pub fn of_complete_edit(job: Job, offices: [Text]) -> List<Text> {
   proved require job.stage is :writing(_, _), job.stage.office_count() == offices.size
+  claim result.size > 0
+    and job.stage is :writing(_, stored_by)
+    and result[0].starts_with(
+      title_of(job.version, job.change) + " is complete: " + confirmation(offices, stored_by)
+    )
 
   headline = "{title(job)} is complete: {state_of(job, offices)}"
   :delete(name) = job.change else return [headline]
@@ -51,11 +64,17 @@ pub fn of_complete_edit(job: Job, offices: [Text]) -> List<Text> {
 
 pub fn of_edit_in_progress(job: Job, offices: [Text]) -> Text {
   proved require job.stage.office_count() == offices.size
+  claim result.starts_with(title_of(job.version, job.change) + " is in progress: ")
 
   "{title(job)} is in progress: {state_of(job, offices)}"
 }
 
-pub fn of_refusal(in_progress: Job) -> Text { "refused: {title(in_progress)} is still in progress" }
+pub fn of_refusal(in_progress: Job) -> Text {
+  claim result
+    == "refused: " + title_of(in_progress.version, in_progress.change) + " is still in progress"
+
+  "refused: {title(in_progress)} is still in progress"
+}
 
 pub fn of_offices(simulation: Simulation, offices: [Text]) -> List<Text> {
   proved require simulation.office_count() == offices.size
@@ -74,6 +93,8 @@ pub fn of_traffic(traffic: Traffic, held: Size) -> Text {
 }
 
 fn title(job: Job) -> Text {
+  claim result == title_of(job.version, job.change)
+
   match job.change {
     :add(name, _) => "v{job.version} (add {name})"
     :delete(name) => "v{job.version} (delete {name})"
@@ -82,6 +103,9 @@ fn title(job: Job) -> Text {
 
 fn state_of(job: Job, offices: [Text]) -> Text {
   proved require job.stage.office_count() == offices.size
+  claim if job.stage is :writing(_, stored_by) {
+    result.starts_with(confirmation(offices, stored_by))
+  }
 
   match job.stage {
     :finding_above(poll) | :finding_below(poll, _) => {
@@ -100,9 +124,12 @@ fn replies_so_far(poll: Poll, offices: [Text]) -> Text {
 
 fn chosen(offices: [Text], is_chosen: [Bool]) -> Text {
   proved require is_chosen.size == offices.size
+  claim result == in_words(those_of(offices, is_chosen))
 
   var names = List<Text>()
   for id, name in offices {
+    invariant names == those_of(offices[..id], is_chosen)
+
     if is_chosen[id] { names.push(name) }
   }
 
