@@ -48,6 +48,9 @@ pub spec fn Cluster.has_completed(self, job: Job) -> Bool {
   job.is_confirmed()
     and job.stage.office_count() == @offices.size
     and job.version == @editor.completed == @past.edits.size
+    and @past.edits.last() == job.change
+    and job.stage is :writing(_, stored_by)
+    and @past.quorums.last() == stored_by
 }
 
 // No edit or read has begun since `before`, what was complete stays so, and whatever was sent may
@@ -57,6 +60,7 @@ pub spec fn Cluster.continues(self, before: Cluster) -> Bool {
     and @offices.size == before.offices.size
     and @past.reads == before.past.reads
     and @editor.completed >= before.editor.completed
+    and before.past.quorums.is_prefix_of(@past.quorums)
     and every message in before.sent { @sent.has(message) }
 }
 

@@ -38,6 +38,13 @@ fn report_error(exit_code: u8, message: Str) -> u8 {
 fn main() -> u8 {
   claim never panics except [counts.one_more]
 
+  // What's played is what the input spells.
+  claim before session.play(played, _, _) {
+    any script.parse(text) returned parsed {
+      parsed == played and any io.Reader.read_all returned input { input == text }
+    }
+  }
+
   options = cli.read<Options>("clauses") catch e { return cli.report(e) }
   input = io.reader_or_stdin(options.script?.path()).read_all() catch e {
     return report_error(2, "{e}")

@@ -5,20 +5,44 @@ import ./network { Faults }
 import ./report
 import ./script { Command, Script }
 import ./simulation { Simulation }
+import ./transcript { is_true_report }
 
 pub fn play<E>(script: Script, faults: Faults, write: fn([u8]) fails E) {
   proved require every step in script.steps { step.command.fits(script.offices.size) }
 
-  var simulation = Simulation.new(script.offices.size, faults)
-  for step in script.steps {
-    write(printable(["> {step.text}"] + run(edit simulation, step.command, script.offices)))
+  // Each step is run in turn on one simulation, which nothing else changes.
+  claim Simulation.new.calls.size <= 1
+  claim never uses Simulation.make_edit except [run]
+  claim never uses Simulation.set_link except [run]
+  claim before run(_, command, offices) {
+    script.steps.get(run.calls.size)?.command == command and offices == script.offices
   }
 
-  write(printable(summary(simulation, script.offices)))
+  // Each is printed with its report before the next is run, and the summary comes last.
+  claim before print(lines, _) {
+    if script.steps.get(print.calls.size) is some(step) {
+      run.calls.size == print.calls.size + 1
+        and last run returned reported
+        and lines.first() == "> {step.text}"
+        and lines[1..] == reported
+    }
+  }
+
+  claim if succeeds { print.calls.size == script.steps.size + 1 }
+
+  var simulation = Simulation.new(script.offices.size, faults)
+  for at, step in script.steps {
+    invariant run.calls.size == at, print.calls.size == at
+
+    print(["> {step.text}"] + run(edit simulation, step.command, script.offices), write)
+  }
+
+  print(summary(simulation, script.offices), write)
 }
 
 fn run(edit simulation: Simulation, command: Command, offices: [Text]) -> List<Text> {
   proved require simulation.office_count() == offices.size, command.fits(offices.size)
+  claim is_true_report(result, command, offices, old simulation, simulation)
 
   match command {
     :change(change) => {
@@ -53,6 +77,6 @@ fn summary(simulation: Simulation, offices: [Text]) -> List<Text> {
   lines
 }
 
-fn printable(lines: [Text]) -> Text {
-  lines.map(line => "{printf.replace_control_chars(line)}\n").join("")
+fn print<E>(lines: [Text], write: fn([u8]) fails E) {
+  write(lines.map(line => "{printf.replace_control_chars(line)}\n").join(""))
 }
