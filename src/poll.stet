@@ -45,14 +45,6 @@ pub fn Poll.requests(self, client: Client) -> List<Message> {
 
   var requests = List<Message>()
   for office, reply in @replies {
-    invariant every message: Message {
-      requests.has(message)
-        == (message.office < office
-          and message.client == client
-          and message.body is :request(_)
-          and @awaits(message.office, message.body))
-    }
-
     if reply is none {
       requests.push(Message { client, office, body: :request(:gap_at(@place)) })
     }

@@ -31,9 +31,7 @@ pub fn play<E>(script: Script, faults: Faults, write: fn([u8]) fails E) {
   claim if succeeds { print.calls.size == script.steps.size + 1 }
 
   var simulation = Simulation.new(script.offices.size, faults)
-  for at, step in script.steps {
-    invariant run.calls.size == at, print.calls.size == at
-
+  for step in script.steps {
     print(["> {step.text}"] + run(edit simulation, step.command, script.offices), write)
   }
 

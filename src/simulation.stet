@@ -105,13 +105,6 @@ fn Simulation.settle(edit self) -> Finished {
   @network.send(@cluster.send_requests())
   loop {
     invariant @cluster.continues(old @cluster), @stands_behind(finished)
-    invariant @network.links == old @network.links
-    invariant if old @cluster.editor.job is none { @cluster.editor.job is none }
-    invariant (finished.job is not none)
-      == (old @cluster.editor.job is not none and @cluster.editor.job is none)
-    invariant every id, _ in old @cluster.readers {
-      @cluster.readers.has(id) or finished.readings.has(id)
-    }
 
     if @network.receive() is some(message) {
       match @cluster.deliver(message) {

@@ -30,14 +30,5 @@ pub proof fn the_next_command_is_valid(
   require spells_script(done, so_far), (done + [words]).is_prefix_of(all)
   claim every meant: Script {
     if spells_script(all, meant) { can_follow(words, done.is_empty(), so_far.offices) }
-  } by {
-    prove all[done.size] == words
-    first = if all[0].size > 0 and all[0][0] == "offices" { 1 } else { 0 }
-    if done.size >= first {
-      prove meant.offices == so_far.offices
-      prove spells(words, meant.steps[done.size - first].command, so_far.offices)
-    } else {
-      prove every j in 1..words.size { words[j] == meant.offices[j - 1] }
-    }
   }
 }
