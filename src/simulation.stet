@@ -30,6 +30,7 @@ pub spec fn Simulation.office_count(self) -> Size { @cluster.offices.size }
 
 pub fn Simulation.new(office_count: Size, faults: Faults) -> Simulation {
   claim result.edits().is_empty(), result.office_count() == office_count
+  claim every link in result.network.links { link is :up }
 
   Simulation { cluster: Cluster.new(office_count), network: Network.new(office_count, faults) }
 }
