@@ -18,6 +18,10 @@
 4. An office that stores a deletion keeps nothing under the deleted name.
 5. Nothing is answered, and no edit is complete, without a majority of the offices.
 6. While a majority can be reached, every edit, lookup and listing finishes.
+7. A lookup gives a live clause the version of its latest addition. It gives an absent name that of
+   the latest deletion whose gap took it in, or 0 if none has.
+8. Each command acts on exactly the name that the script gives, and all that the transcript says of
+   it is true: the answer, the votes, and the offices that confirmed.
 
 ## Other rules
 - A name is one word. Names are compared byte by byte, so case matters and `Z` comes before `a`.

@@ -65,26 +65,53 @@ deleting them again, in the worst order, takes about a minute and a half.
 ## What's proved
 
 These hold for any number of offices and overlapping reads, however the network loses, repeats,
-delays or reorders messages. They assume that it never makes one up, which is proved of the simulated
-network, and that no node loses what it has stored.
+delays or reorders messages. They assume that it never makes one up, which is proved of the
+simulated network, and that no node loses what it has stored.
+
+**Answers.** src/history.stet says what a right one is, from the list of edits alone.
+`Cluster.deliver` and `Simulation.ask` claim it, and src/proofs/ has the reasons.
 
 - After a completed deletion, a lookup reports the clause absent until it's added again.
-- After a completed addition, a lookup gives that wording until the same name is edited. A deletion's
-  gap never covers a live clause.
+- After a completed addition, a lookup gives that wording until the same name is edited. A
+  deletion's gap never covers a live clause.
+- A lookup's version is exact. A live clause has that of its latest addition. An absent name has
+  that of the latest deletion whose gap took it in, or 0 if none has.
 - A listing that overlaps no edit gives exactly the live names, in order.
 - A read that overlaps edits gives, for each name, what was true before or after one of them.
 - An office that stores a deletion keeps no entry inside its gap, which covers the deleted name.
-- No read is answered, and no edit completes, without a majority.
+- No read is answered, and no edit completes, without replies from a majority.
 
-src/history.stet says what a right answer is, `Cluster.deliver` and `Simulation.ask` claim it, and
-src/proofs/ has the reasons.
+**Finishing.** See src/finishing.stet and `Simulation.settle`.
+
+- Whatever the network has done so far, an edit, a lookup or a listing finishes once any majority
+  answers its requests. That includes a deletion's search for its neighbors, however many ghosts it
+  meets. No late or repeated message sets it back.
+- The simulation only says "no answer" if no majority can be read from, and only leaves an edit in
+  progress if no majority is `up`.
+
+**Scripts and transcripts.** src/grammar.stet says what a script means, and src/transcript.stet what
+has to be said of each command.
+
+- Each line is read as the command that it spells, with its name unchanged. Every valid script is
+  accepted, and no other.
+- The commands are run once each and in order, and each is followed by its own report.
+- The first line of a lookup's or a listing's report states a right answer, or else "no answer".
+- An edit's report has its own number and name. It's refused just when another is in progress, and
+  called complete only if it is. The offices that it then names are a majority, and all stored it.
+
+**Panics.** The program never panics, unless it runs out of memory or counts 2^56 edits, reads or
+messages.
 
 ## What's only tested
 
-- That edits and reads finish whenever a majority can be reached, and that the program doesn't panic.
-  The proofs only say that an answer is right if there is one.
-- That the simulated network fails as it's told to.
-- Reading scripts, passing their commands to the simulation, and printing the results.
+- That the simulated network fails as it's told to, and that it gets a message through in the end.
+  Its losses are random, so no proof says that a command returns.
+- The rest of a transcript: the tables of votes, `show`, the ends of a deletion's gap, "already
+  absent", what follows "no answer:" or "in progress:", and the summary.
+- That an edit in progress never completes during a read, where nothing would report it.
+- Writing the lines out, replacing control characters, the options, the error messages and the exit
+  codes.
 
-The tests also compare answers with a plain map, with the editor and three readers at work together
-on a hostile network, and over 20,000 edits through the built program.
+src/session.tests plays generated scripts with up to seven offices, and checks each transcript
+against a plain map and against `show`. Other tests run the editor and three readers together on a
+hostile network, and check every answer and its version over 20,000 edits through the built program.
