@@ -317,3 +317,9 @@ test "among five offices, all three that confirm are named, and the gap has its 
   expect output.contains("\nv1 (add m) is complete: a, c and e confirmed the entry\n")
   expect output.contains("\nm is absent at v2\n")
 }
+
+test "a deleted name doesn't reappear in a table because another differs by a direction mark" {
+  output = transcript("offices a\nadd fee Old.\nadd fee\u{200e} Other.\ndelete fee\nlist\nshow")
+  expect output.contains("\n  fee\u{fffd}   live  entry v2\n")
+  expect output.contains("\n  a  up  (v3) fee\u{fffd}:v2 (v0)\n")
+}
