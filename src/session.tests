@@ -1,5 +1,6 @@
 // Plays generated scripts, and judges each transcript by its text alone, against a plain map.
 import random
+import unicode
 
 // In byte order. Some differ only by case, and one is also a command.
 const names: List<Text> = ["Indemnity", "Z", "indemnity", "indemnity-2", "list", "préavis"]
@@ -322,4 +323,40 @@ test "a deleted name doesn't reappear in a table because another differs by a di
   output = transcript("offices a\nadd fee Old.\nadd fee\u{200e} Other.\ndelete fee\nlist\nshow")
   expect output.contains("\n  fee\u{fffd}   live  entry v2\n")
   expect output.contains("\n  a  up  (v3) fee\u{fffd}:v2 (v0)\n")
+}
+
+// The words of a transcript in which one name is an office, a clause, a wording and a gap's end.
+fn words_about(name: Str) -> List<Text> {
+  commands = [
+    "offices {name}",
+    "add {name} {name}",
+    "lookup {name}",
+    "list",
+    "show",
+    "delete {name}0",
+  ]
+  words_of(transcript(commands.join("\n")))
+}
+
+// Apart from padding, a transcript depends on a name only by printing it, and always in one way.
+fn check_spelling(name: Str) {
+  var printed = ""
+  for c in name.chars {
+    printed.push_char(if c.is_unsafe_to_print() { '\u{fffd}' } else { c })
+  }
+
+  expect words_about(name) == words_about("NAME").map(word => word.replace("NAME", printed))
+}
+
+test "any name is spelled the same on every line" (text: Text) {
+  for name in text.words() { check_spelling(name) }
+}
+
+// Generated text seldom has these, so each is tried at both ends of a name, and in the middle.
+test "so is one with characters that can't be seen" {
+  for code in 0..=0x10ffff {
+    c = Char.of(u32(code)) else continue
+    is_unseen = c.is_unsafe_to_print() or unicode.category(c).label is "Cf" | "Zs"
+    if is_unseen and not "{c}".is_blank() { check_spelling("{c}a{c}b{c}") }
+  }
 }
