@@ -35,4 +35,4 @@
 - An office that comes back isn't brought up to date. Its ghosts stay until it stores a later gap
   that covers them.
 - The whole script is checked first, so one with a mistake runs no command.
-- Control characters in a name or a wording are printed as U+FFFD.
+- Control characters and direction marks in a name or a wording are always printed as U+FFFD.
