@@ -100,3 +100,10 @@ test "writes that were held up arrive in any order without harm" (seed: Int) {
   expect simulation.cluster.offices[2].directory.entries.is_empty()
   expect simulation.cluster.offices[2].directory.gap_versions == [4]
 }
+
+test "a slow link doesn't pile up the retries that a lossy network causes" {
+  var simulation = Simulation.new(3, Faults { loss: 99 })
+  _ = simulation.set_link(2, :slow)
+  expect simulation.make_edit(:add("m", "x")) is not none
+  expect simulation.network.held.size == 1
+}
