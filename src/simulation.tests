@@ -107,3 +107,30 @@ test "a slow link doesn't pile up the retries that a lossy network causes" {
   expect simulation.make_edit(:add("m", "x")) is not none
   expect simulation.network.held.size == 1
 }
+
+// A round is a poll or a write, and has one request for each office.
+fn rounds_of(job: Job?) -> Int {
+  if job is some(begun) { begun.decided.size + 1 } else { 0 }
+}
+
+test "what's held is limited by the work that was asked for, however often it's retried" (
+  office_count: OfficeCount,
+  faults: Faults,
+  actions: List<Action>,
+) {
+  var simulation = Simulation.new(office_count, faults), rounds = 0
+  _ = simulation.set_link(0, :slow)
+  for action in actions {
+    completed = match action {
+      :add(letter) => simulation.make_edit(:add(letter.name, "x")) catch _ { none }
+      :delete(letter) => simulation.make_edit(:delete(letter.name)) catch _ { none }
+      :set_link(number, link) => simulation.set_link(Int(number) % office_count, link)
+    }
+
+    reading = simulation.ask(:listing)
+    rounds += rounds_of(completed) + reading.reader.decided.size + Int(reading.answer is none)
+    slow_links = simulation.network.links.count(link => link is :slow)
+    expect simulation.network.held.size
+      <= slow_links * (rounds + rounds_of(simulation.cluster.editor.job))
+  }
+}
