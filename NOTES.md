@@ -34,5 +34,6 @@
 - With an even number of offices, half of them isn't a majority.
 - An office that comes back isn't brought up to date. Its ghosts stay until it stores a later gap
   that covers them.
+- A slow link holds one copy of each message, however often it's sent.
 - The whole script is checked first, so one with a mistake runs no command.
 - Control characters and direction marks in a name or a wording are always printed as U+FFFD.

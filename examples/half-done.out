@@ -28,4 +28,4 @@ indemnity is absent at v2
                      london  paris     tokyo
   indemnity  absent  -       entry v1  gap v2
 
-messages: 42 delivered, 0 repeated, 6 lost, 0 still held
+messages: 36 delivered, 0 repeated, 6 lost, 0 still held

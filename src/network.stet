@@ -22,7 +22,8 @@ pub type Network {
   rng: random.Rng,
   pub readonly links: List<Link>,
   pub readonly moving: List<Message> = [],
-  pub readonly held: List<Message> = [],
+  // A client may ask any number of times, but one copy will do.
+  pub readonly held: Set<Message> = Set(),
   pub readonly traffic: Traffic = Traffic {},
 }
   claim every message in @moving { message.office < @links.size }
@@ -59,7 +60,7 @@ pub fn Network.set_link(edit self, office: OfficeId, link: Link) {
   claim @carries_no_more_than(old self)
 
   @links[office] = link
-  @moving.append(@held.filter(message => message.office == office))
+  @moving.append(@held.filter(message => message.office == office).into_list())
   @held.retain(message => message.office != office)
 }
 
@@ -82,7 +83,7 @@ pub fn Network.receive(edit self) -> Message? {
   while not @moving.is_empty() {
     message = @moving.swap_remove(@rng.below(@moving.size))
     if @links[message.office] is :slow {
-      @held.push(message)
+      @held.put(message)
     } else if not @can_carry(message) or @rng.below(100) < @faults.loss {
       @traffic.lost = one_more(@traffic.lost)
     } else {
