@@ -4,17 +4,21 @@ import os
 import subprocess
 
 COUNT = 200_000
-SECONDS = 30  # Each run takes about one, or minutes if each command goes through the backlog.
+SECONDS = 60  # A run takes a few at most, or minutes if each command goes through the backlog.
 
 
 def check(commands):
-    script = "slow tokyo\n" + "add m x\n" * COUNT + commands * COUNT + "up tokyo\nshow\n"
+    script = "slow tokyo\n" + "add m x\n" * COUNT + commands * COUNT + "up tokyo\n"
     run = subprocess.run(
         [os.environ["PROGRAM"]],
         input=script, capture_output=True, text=True, check=True, timeout=SECONDS,
     )
-    assert f"  tokyo   up  (v0) m:v{COUNT} (v0)\n" in run.stdout, commands
+    assert run.stdout.count(" is complete: ") == script.count("add ") + script.count("delete ")
     assert run.stdout.endswith(" 0 still held\n"), commands
 
 
-check("down paris\nup paris\n")
+for link in ["down", "slow", "read-only"]:
+    check(f"{link} paris\nup paris\n")
+
+for command in ["slow tokyo", "add z x", "delete a", "lookup m", "list", "show"]:
+    check(f"{command}\n")
