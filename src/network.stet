@@ -22,12 +22,15 @@ pub type Network {
   rng: random.Rng,
   pub readonly links: List<Link>,
   pub readonly moving: List<Message> = [],
-  // A client may ask any number of times, but one copy will do.
-  pub readonly held: Set<Message> = Set(),
+  // For each office. A client may ask any number of times, but one copy will do.
+  pub readonly held: List<Set<Message>>,
   pub readonly traffic: Traffic = Traffic {},
 }
   claim every message in @moving { message.office < @links.size }
-  claim every message in @held { message.office < @links.size }
+  claim @held.size == @links.size
+  claim every office, messages in @held {
+    every message in messages { message.office == office }
+  }
 
 // More than half of the offices can be read from, or written to.
 pub spec fn can_read(links: [Link]) -> Bool {
@@ -38,7 +41,7 @@ pub spec fn can_write(links: [Link]) -> Bool { 2 * links.count(link => link is :
 
 // The claims below say that the network never makes up a message.
 pub spec fn Network.carries(self, message: Message) -> Bool {
-  @moving.has(message) or @held.has(message)
+  @moving.has(message) or (@held.get(message.office) is some(messages) and messages.has(message))
 }
 
 pub spec fn Network.carries_no_more_than(self, before: Network) -> Bool {
@@ -46,8 +49,15 @@ pub spec fn Network.carries_no_more_than(self, before: Network) -> Bool {
 }
 
 pub fn Network.new(office_count: Size, faults: Faults) -> Network {
-  Network { faults, rng: random.new(faults.seed), links: List.filled(office_count, Link.up) }
+  Network {
+    faults,
+    rng: random.new(faults.seed),
+    links: List.filled(office_count, Link.up),
+    held: List.filled(office_count, Set()),
+  }
 }
+
+pub fn Network.held_count(self) -> i128 { @held.sum(messages => i128(messages.size)) }
 
 pub fn Network.send(edit self, take messages: List<Message>) {
   proved require every message in messages { message.office < @links.size }
@@ -60,8 +70,9 @@ pub fn Network.set_link(edit self, office: OfficeId, link: Link) {
   claim @carries_no_more_than(old self)
 
   @links[office] = link
-  @moving.append(@held.filter(message => message.office == office).into_list())
-  @held.retain(message => message.office != office)
+  if link is not :slow {
+    @moving.append(replace(edit @held[office], Set()).into_list())
+  }
 }
 
 // True if the message would get through now, given enough tries.
@@ -83,7 +94,7 @@ pub fn Network.receive(edit self) -> Message? {
   while not @moving.is_empty() {
     message = @moving.swap_remove(@rng.below(@moving.size))
     if @links[message.office] is :slow {
-      @held.put(message)
+      @held[message.office].put(message)
     } else if not @can_carry(message) or @rng.below(100) < @faults.loss {
       @traffic.lost = one_more(@traffic.lost)
     } else {

@@ -88,7 +88,7 @@ pub fn of_offices(simulation: Simulation, offices: [Text]) -> List<Text> {
   indented_table(rows)
 }
 
-pub fn of_traffic(traffic: Traffic, held: Size) -> Text {
+pub fn of_traffic(traffic: Traffic, held: i128) -> Text {
   "messages: {traffic.delivered} delivered, {traffic.repeated} repeated, "
     + "{traffic.lost} lost, {held} still held"
 }

@@ -71,7 +71,7 @@ fn summary(simulation: Simulation, offices: [Text]) -> List<Text> {
 
   var lines: List<Text> = [""]
   lines.append(edit_status(none, simulation, offices))
-  lines.push(report.of_traffic(simulation.network.traffic, simulation.network.held.size))
+  lines.push(report.of_traffic(simulation.network.traffic, simulation.network.held_count()))
   lines
 }
 

@@ -105,7 +105,7 @@ test "a slow link doesn't pile up the retries that a lossy network causes" {
   var simulation = Simulation.new(3, Faults { loss: 99 })
   _ = simulation.set_link(2, :slow)
   expect simulation.make_edit(:add("m", "x")) is not none
-  expect simulation.network.held.size == 1
+  expect simulation.network.held_count() == 1
 }
 
 // A round is a poll or a write, and has one request for each office.
@@ -130,7 +130,7 @@ test "what's held is limited by the work that was asked for, however often it's 
     reading = simulation.ask(:listing)
     rounds += rounds_of(completed) + reading.reader.decided.size + Int(reading.answer is none)
     slow_links = simulation.network.links.count(link => link is :slow)
-    expect simulation.network.held.size
+    expect simulation.network.held_count()
       <= slow_links * (rounds + rounds_of(simulation.cluster.editor.job))
   }
 }
