@@ -87,7 +87,7 @@ simulated network, and that no node loses what it has stored.
   answers its requests. That includes a deletion's search for its neighbors, however many ghosts it
   meets. No late or repeated message sets it back.
 - The simulation only says "no answer" if no majority can be read from, and only leaves an edit in
-  progress if no majority is `up`.
+  progress if no majority is `up`. Even then, the edit first goes as far as the links allow.
 
 **Scripts and transcripts.** src/grammar.stet says what a script means, and src/transcript.stet what
 has to be said of each command.
@@ -98,6 +98,7 @@ has to be said of each command.
 - The first line of a lookup's or a listing's report states a right answer, or else "no answer".
 - An edit's report has its own number and name. It's refused just when another is in progress, and
   called complete only if it is. The offices that it then names are a majority, and all stored it.
+- An edit only completes in the command that makes it or that changes a link, which then says so.
 
 **Panics.** The program never panics, unless it runs out of memory or counts 2^56 edits, reads or
 messages.
@@ -108,7 +109,6 @@ messages.
   Its losses are random, so no proof says that a command returns.
 - The rest of a transcript: the tables of votes, `show`, the ends of a deletion's gap, "already
   absent", what follows "no answer:" or "in progress:", and the summary.
-- That an edit in progress never completes during a read, where nothing would report it.
 - Writing the lines out, replacing control characters, the options, the error messages and the exit
   codes.
 

@@ -120,6 +120,16 @@ pub spec fn Cluster.backlog(self, client: Client) -> Int {
   }
 }
 
+// A reader's messages never reach the editor, and only lead to more for the same reader.
+spec fn Cluster.keeps_to(self, client: Client, before: Cluster, outcome: Outcome) -> Bool {
+  if client is :reader(_) {
+    @editor == before.editor
+      and if outcome is :send(messages) {
+        every message in messages { message.client == client }
+      }
+  }
+}
+
 // No message sets any client back. An awaited request gets a reply that counts, and such a reply
 // shortens its client's backlog.
 spec fn Cluster.advances(self, before: Cluster, message: Message, outcome: Outcome) -> Bool {
@@ -149,6 +159,7 @@ pub fn Cluster.begin_edit(edit self, change: Edit) {
   claim fails == (old @editor.job is not none)
   claim @past.edits == if fails { old @past.edits } else { old @past.edits + [change] }
   claim @sent == old @sent, @editor.completed == old @editor.completed, @editor.job is not none
+  claim if fails { @editor == old @editor }
 
   @editor.begin(change)
   @past = proof_only(Past { ..@past, edits: @past.edits + [change] })
@@ -172,7 +183,7 @@ pub fn Cluster.begin_read(edit self, query: Query) -> ReaderId {
 
 // Returns the reader as it was when it gave up.
 pub fn Cluster.abandon_read(edit self, id: ReaderId) -> Reader? {
-  claim @continues(old self), result == (old @readers).get(id)
+  claim @continues(old self), result == (old @readers).get(id), @editor == old @editor
 
   @readers.swap_remove(id)
 }
@@ -203,7 +214,7 @@ pub fn Cluster.send_requests(edit self) -> List<Message> {
 pub fn Cluster.deliver(edit self, message: Message) -> Outcome {
   proved require @sent.has(message)
   claim @continues(old self), @stands_behind(result), @drops_nothing(old self, result)
-  claim @advances(old self, message, result)
+  claim @advances(old self, message, result), @keeps_to(message.client, old self, result)
 
   match message.body {
     :request(request) => @deliver_to_office(message, request)
@@ -226,7 +237,7 @@ fn Cluster.send(edit self, take messages: List<Message>) -> Outcome {
 fn Cluster.deliver_to_office(edit self, message: Message, request: Request) -> Outcome {
   proved require is_sound_message(@past, message), message.body == :request(request)
   claim @continues(old self), @stands_behind(result), @drops_nothing(old self, result)
-  claim @advances(old self, message, result)
+  claim @advances(old self, message, result), @keeps_to(message.client, old self, result)
 
   id = message.office
   reply = @offices[id].handle(request) else return :send([])
@@ -277,6 +288,7 @@ fn Cluster.deliver_to_reader(edit self, id: ReaderId, office: OfficeId, reply: R
 
   claim @continues(old self), @stands_behind(result), @drops_nothing(old self, result)
   claim @advances(old self, Message { client: :reader(id), office, body: :reply(reply) }, result)
+  claim @keeps_to(:reader(id), old self, result)
 
   :gap(gap) = reply else never
   edit reader = @readers.get(id) else return :send([])

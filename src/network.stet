@@ -29,7 +29,7 @@ pub type Network {
   claim every message in @moving { message.office < @links.size }
   claim @held.size == @links.size
   claim every office, messages in @held {
-    every message in messages { message.office == office }
+    every message in messages { message.office == office and @links[office] is :slow }
   }
 
 // More than half of the offices can be read from, or written to.
@@ -90,6 +90,7 @@ pub fn Network.can_carry(self, message: Message) -> Bool {
 pub fn Network.receive(edit self) -> Message? {
   claim @carries_no_more_than(old self)
   claim if result is some(message) { (old self).carries(message) and @can_carry(message) }
+  claim if result is none { @moving.is_empty() }
 
   while not @moving.is_empty() {
     message = @moving.swap_remove(@rng.below(@moving.size))

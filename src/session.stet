@@ -32,6 +32,8 @@ pub fn play<E>(script: Script, faults: Faults, write: fn([u8]) fails E) {
 
   var simulation = Simulation.new(script.offices.size, faults)
   for step in script.steps {
+    invariant simulation.is_editor_at_rest()
+
     print(["> {step.text}"] + run(edit simulation, step.command, script.offices), write)
   }
 
@@ -40,7 +42,9 @@ pub fn play<E>(script: Script, faults: Faults, write: fn([u8]) fails E) {
 
 fn run(edit simulation: Simulation, command: Command, offices: [Text]) -> List<Text> {
   proved require simulation.office_count() == offices.size, command.fits(offices.size)
+  proved require simulation.is_editor_at_rest()
   claim is_true_report(result, command, offices, old simulation, simulation)
+  claim simulation.is_editor_at_rest()
 
   match command {
     :change(change) => {

@@ -28,9 +28,21 @@ pub spec fn Simulation.completed(self) -> Size { @cluster.editor.completed }
 
 pub spec fn Simulation.office_count(self) -> Size { @cluster.offices.size }
 
+// The editor has got as far as the links allow. No message of its own that's on the way could get
+// through, and nor could any request that it would repeat.
+pub spec fn Simulation.is_editor_at_rest(self) -> Bool {
+  every message: Message {
+    is_due = @network.carries(message) or (message.body is :request(_) and @cluster.awaits(message))
+    if message.client is :editor(_) and is_due {
+      message.office < @network.links.size and not @network.can_carry(message)
+    }
+  }
+}
+
 pub fn Simulation.new(office_count: Size, faults: Faults) -> Simulation {
   claim result.edits().is_empty(), result.office_count() == office_count
   claim every link in result.network.links { link is :up }
+  claim result.is_editor_at_rest()
 
   Simulation { cluster: Cluster.new(office_count), network: Network.new(office_count, faults) }
 }
@@ -44,6 +56,8 @@ pub fn Simulation.make_edit(edit self, change: Edit) -> Job? {
   claim if succeeds { (result is none) == (@cluster.editor.job is not none) }
   claim if succeeds and can_write(@network.links) { result is not none }
   claim @network.links == old @network.links
+  claim if succeeds or (old self).is_editor_at_rest() { @is_editor_at_rest() }
+  claim if fails { @cluster.editor == old @cluster.editor }
 
   @cluster.begin_edit(change)
   @settle().job
@@ -58,13 +72,16 @@ pub fn Simulation.set_link(edit self, office: OfficeId, link: Link) -> Job? {
   claim (result is not none)
     == (old @cluster.editor.job is not none and @cluster.editor.job is none)
   claim if can_write(@network.links) { @cluster.editor.job is none }
+  claim @is_editor_at_rest()
 
   @network.set_link(office, link)
   @settle().job
 }
 
-// An edit in progress can't complete meanwhile, since it has already got as far as the links allow.
 pub fn Simulation.ask(edit self, query: Query) -> Reading {
+  // An edit in progress can't complete meanwhile, where nothing would report it.
+  claim if (old self).is_editor_at_rest() { @cluster.editor == old @cluster.editor }
+  claim @is_editor_at_rest()
   claim @edits() == (old self).edits()
   claim @network.links == old @network.links
   claim if can_read(@network.links) { result.answer is not none }
@@ -101,11 +118,16 @@ fn Simulation.settle(edit self) -> Finished {
 
   claim if can_write(@network.links) { @cluster.editor.job is none }
   claim every id, _ in old @cluster.readers { @cluster.readers.has(id) or result.readings.has(id) }
+  claim @is_editor_at_rest()
+  claim if (old self).is_editor_at_rest() { @cluster.editor == old @cluster.editor }
 
   var finished = Finished {}
   @network.send(@cluster.send_requests())
   loop {
     invariant @cluster.continues(old @cluster), @stands_behind(finished)
+    invariant if (old self).is_editor_at_rest() {
+      @is_editor_at_rest() and @cluster.editor == old @cluster.editor
+    }
 
     if @network.receive() is some(message) {
       match @cluster.deliver(message) {

@@ -29,17 +29,20 @@ pub spec fn is_true_report(
     after.network.links == before.network.links
   }
 
+  // An edit only completes in a command that reports on it.
+  none_completed = after.completed() == before.completed()
   has_edits and has_links and match command {
-    :ask(query) => is_true_reading(lines, query, before)
-    :change(_) if was_editing =>
-      lines.size == 1 and lines[0] == "refused: " + latest_title(before) + " is still in progress"
+    :ask(query) => none_completed and is_true_reading(lines, query, before)
+    :change(_) if was_editing => none_completed
+      and lines.size == 1
+      and lines[0] == "refused: " + latest_title(before) + " is still in progress"
     :change(_) => is_true_status(lines, offices, after)
     :set_link(_, _) => if was_editing {
       is_true_status(lines, offices, after)
     } else {
       lines.is_empty()
     }
-    :show => true
+    :show => none_completed
   }
 }
 
