@@ -94,19 +94,24 @@ has to be said of each command.
 
 - Each line is read as the command that it spells, with its name unchanged. Every valid script is
   accepted, and no other.
-- The commands are run once each and in order, and each is followed by its own report.
+- A valid script that has been read is played. Its commands are run once each and in order, each on
+  the library that the one before it left, and each is followed by its own report.
 - The first line of a lookup's or a listing's report states a right answer, or else "no answer".
 - An edit's report has its own number and name. It's refused just when another is in progress, and
   called complete only if it is. The offices that it then names are a majority, and all stored it.
 - An edit only completes in the command that makes it or that changes a link, which then says so.
+
+**Outages.** No message reaches or leaves an office that's `down` or `slow`, and no write reaches
+one that's `read-only`.
 
 **Panics.** The program never panics, unless it runs out of memory or counts 2^56 edits, reads or
 messages.
 
 ## What's only tested
 
-- That the simulated network fails as it's told to, and that it gets a message through in the end.
-  Its losses are random, so no proof says that a command returns.
+- That the simulated network loses and repeats messages at the given rates, that a slow link keeps
+  what it holds, and that a message gets through in the end. Losses are random, so no proof says
+  that a command returns.
 - The rest of a transcript: the tables of votes, `show`, the ends of a deletion's gap, "already
   absent", what follows "no answer:" or "in progress:", and the summary.
 - Writing the lines out, replacing control characters, the options, the error messages and the exit

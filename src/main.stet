@@ -45,6 +45,10 @@ fn main() -> u8 {
     }
   }
 
+  // Every valid script is played.
+  claim after io.Reader.read_all returned input { input.utf8() is none or script.parse called }
+  claim after script.parse(_) returned parsed { session.play(parsed, _, _) called }
+
   options = cli.read<Options>("clauses") catch e { return cli.report(e) }
   input = io.reader_or_stdin(options.script?.path()).read_all() catch e {
     return report_error(2, "{e}")

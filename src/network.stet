@@ -92,6 +92,12 @@ pub fn Network.receive(edit self) -> Message? {
   claim if result is some(message) { (old self).carries(message) and @can_carry(message) }
   claim if result is none { @moving.is_empty() }
 
+  // Nothing reaches or leaves an office that's down or slow, and no write reaches a read-only one.
+  claim if result is some(message) {
+    link = @links[message.office]
+    link is :up or (link is :read_only and message.body is not :request(:store(_)))
+  }
+
   while not @moving.is_empty() {
     message = @moving.swap_remove(@rng.below(@moving.size))
     if @links[message.office] is :slow {

@@ -18,6 +18,15 @@ pub fn play<E>(script: Script, faults: Faults, write: fn([u8]) fails E) {
     script.steps.get(run.calls.size)?.command == command and offices == script.offices
   }
 
+  // Each starts from what the one before it left.
+  claim before run(given, _, _) {
+    if run.calls.size == 0 {
+      last Simulation.new returned fresh and identical(given, fresh)
+    } else {
+      last run(left, _, _) returned _ and identical(given, left)
+    }
+  }
+
   // Each is printed with its report before the next is run, and the summary comes last.
   claim before print(lines, _) {
     if script.steps.get(print.calls.size) is some(step) {
