@@ -9,6 +9,11 @@
   other edits are refused meanwhile.
 - **What does an outage destroy?** Here, nothing. An office comes back with the directory that it
   had. The editor never loses its count of edits or its edit in progress.
+- **Should names that look alike be refused, or count as one?** Here any difference in bytes makes
+  another name. So `delete fee`, with a no-break space pasted after it, says "already absent" and
+  leaves `fee` live. Two names that differ only in which control character they have print alike.
+- **Should a carriage return on its own end a line?** Here it counts as a space. So a command that
+  follows one is read as part of the wording or comment before it, and isn't run.
 
 ## Rules that must always hold
 1. Once a clause's deletion is complete, no lookup finds it until it's added again, whichever
@@ -25,7 +30,8 @@
 
 ## Other rules
 - A name is one word. Names are compared byte by byte, so case matters and `Z` comes before `a`.
-- A wording can't be empty, and each run of spaces or tabs in it becomes one space.
+- A line ends with LF or CR LF. Spaces, tabs, form feeds and other carriage returns separate words.
+- A wording can't be empty, and its words are joined by single spaces.
 - Deleting a name that's absent still takes a version and writes a gap, and says "already absent".
 - A refused edit is dropped, not queued, and takes no version.
 - An edit in progress carries on as soon as the links allow. If it never completes, the end of the

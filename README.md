@@ -46,7 +46,8 @@ with `#` is a comment.
 | `up OFFICE` | Mends its link. |
 
 It exits with 0 if the script ran, even if outages left something unanswered, with 1 for a mistake
-in the script, 2 for a bad option or an unreadable file, and 3 if output was lost.
+in the script, 2 for a bad option or an unreadable file, and 3 if output was lost. If it's piped
+into a program that stops reading, such as `head`, it exits with 141.
 
 ## How it works
 
@@ -60,7 +61,8 @@ in the script, 2 for a bad option or an unreadable file, and 3 if output was los
   stores the two neighbors in case it missed them. It drops any write that's older than its latest.
 
 A directory is a sorted list, so an edit's cost grows with the library. Adding 100,000 clauses and
-deleting them again, in the worst order, takes about a minute and a half.
+deleting them again, in the worst order, takes about a minute and a half. The cost of a command
+also grows with the square of the number of offices, which shows above some 10,000 of them.
 
 ## What's proved
 
@@ -116,6 +118,8 @@ messages.
   absent", what follows "no answer:" or "in progress:", and the summary.
 - Writing the lines out, replacing control characters, the options, the error messages and the exit
   codes.
+- That a name is spelled the same on every line.
+- That a slow office's backlog doesn't grow with retries, or slow other commands down.
 
 src/session.tests plays generated scripts with up to seven offices, and checks each transcript
 against a plain map and against `show`. Other tests run the editor and three readers together on a

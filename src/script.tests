@@ -1,19 +1,20 @@
 fn command_of(line: Str) -> Command { parse(line).steps[0].command }
 
 test command_of {
-  "add notice 30 days, see #4" => :change(:add("notice", "30 days, see #4"))
-  " add\tnotice  30   days "   => :change(:add("notice", "30 days"))
-  "delete préavis"             => :change(:delete("préavis"))
-  "lookup notice"              => :ask(:lookup("notice"))
-  "add Fee In FULL"            => :change(:add("Fee", "In FULL"))
-  "delete Fee"                 => :change(:delete("Fee"))
-  "lookup Fee"                 => :ask(:lookup("Fee"))
-  "list"                       => :ask(:listing)
-  "show"                       => :show
-  "up london"                  => :set_link(0, :up)
-  "down paris"                 => :set_link(1, :down)
-  "slow tokyo"                 => :set_link(2, :slow)
-  "read-only tokyo"            => :set_link(2, :read_only)
+  "add notice 30 days, see #4"   => :change(:add("notice", "30 days, see #4"))
+  " add\tnotice  30   days "     => :change(:add("notice", "30 days"))
+  "add notice 30\u{c}days\rlist" => :change(:add("notice", "30 days list"))
+  "delete préavis"               => :change(:delete("préavis"))
+  "lookup notice"                => :ask(:lookup("notice"))
+  "add Fee In FULL"              => :change(:add("Fee", "In FULL"))
+  "delete Fee"                   => :change(:delete("Fee"))
+  "lookup Fee"                   => :ask(:lookup("Fee"))
+  "list"                         => :ask(:listing)
+  "show"                         => :show
+  "up london"                    => :set_link(0, :up)
+  "down paris"                   => :set_link(1, :down)
+  "slow tokyo"                   => :set_link(2, :slow)
+  "read-only tokyo"              => :set_link(2, :read_only)
 }
 
 test "a script may name its offices, after any comments and blank lines" {
