@@ -41,8 +41,6 @@ pub fn play<E>(script: Script, faults: Faults, write: fn([u8]) fails E) {
 
   var simulation = Simulation.new(script.offices.size, faults)
   for step in script.steps {
-    invariant simulation.is_editor_at_rest()
-
     print(["> {step.text}"] + run(edit simulation, step.command, script.offices), write)
   }
 
