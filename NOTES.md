@@ -1,14 +1,6 @@
 # Notes
 
 ## Open questions about the spec
-- **What may a lookup say while an edit of that name is in progress?** The spec only speaks of
-  completed deletions. Here it gives either the old answer or the new one, and two lookups in a row
-  may give the new one and then the old. Ruling that out would make every reader a writer too.
-- **May the editor give up on an edit?** The spec has no transactions, so a write that has reached
-  one office can't be taken back. Here an edit stays in progress until a majority has stored it, and
-  other edits are refused meanwhile.
-- **What does an outage destroy?** Here, nothing. An office comes back with the directory that it
-  had. The editor never loses its count of edits or its edit in progress.
 - **Should names that look alike be refused, or count as one?** Here any difference in bytes makes
   another name. So `delete fee`, with a no-break space pasted after it, says "already absent" and
   leaves `fee` live. Two names that differ only in which control character they have print alike.
@@ -31,13 +23,18 @@
 ## Other rules
 - A name is one word. Names are compared byte by byte, so case matters and `Z` comes before `a`.
 - A line ends with LF or CR LF. Spaces, tabs, form feeds and other carriage returns separate words.
+- A clause may be called `(end)` or `>`.
 - A wording can't be empty, and its words are joined by single spaces.
 - Deleting a name that's absent still takes a version and writes a gap, and says "already absent".
+- While an edit is in progress, a lookup may give the old answer or the new, in any order.
+- The editor never gives up on an edit. It stays in progress until a majority has stored it, and
+  other edits are refused meanwhile.
 - A refused edit is dropped, not queued, and takes no version.
 - An edit in progress carries on as soon as the links allow. If it never completes, the end of the
   transcript says so.
 - A read that can't reach a majority says "no answer", and isn't tried again later.
 - With an even number of offices, half of them isn't a majority.
+- An outage destroys nothing that's stored, at an office or at the editor.
 - An office that comes back isn't brought up to date. Its ghosts stay until it stores a later gap
   that covers them.
 - A slow link holds one copy of each message, however often it's sent.
