@@ -77,3 +77,68 @@ test "a reader that goes away ends the tool with 141" with scenarios {
     expect process.wait_for_exit(1m) == 141
   })
 }
+
+fn expect_refusal(input: Str, complaint: Str) {
+  with_tool(() => {
+    expect run_command("", input: input)
+      == CommandResult { exit_code: 1, stderr: "clauses: {complaint}\n" }
+  })
+}
+
+test "a name that isn't what it looks like stops the run" with scenarios {
+  expect_refusal(
+    "add fee Pay in full.\ndelete fee\u{a0}\nlookup fee\n",
+    "line 2: a name can't contain U+00A0",
+  )
+  expect_refusal(
+    "offices hq\u{200b} annex\nadd fee Pay in full.\n",
+    "line 1: a name can't contain U+200B",
+  )
+  expect_refusal(
+    "add pr\u{e9}avis Trente jours.\ndelete pre\u{301}avis\nlist\n",
+    "line 2: the name pre\u{301}avis isn't in Unicode's composed form (NFC)",
+  )
+}
+
+test "wordings and comments may have what names may not" with scenarios {
+  input = "\u{feff}# Pasted\u{200b} from\u{a0}email\r\noffices zürich\r\n"
+    + "add §4-préavis 30\u{a0}jours de pre\u{301}avis.\r\n\tlookup\t§4-préavis \r\n"
+  output = """
+    > add §4-préavis 30\u{a0}jours de pre\u{301}avis.
+    v1 (add §4-préavis) is complete: zürich confirmed the entry
+    > lookup §4-préavis
+    §4-préavis is live at v1: 30\u{a0}jours de pre\u{301}avis.
+                        zürich
+      §4-préavis  live  entry v1
+
+    messages: 4 delivered, 0 repeated, 0 lost, 0 still held
+
+    """
+  with_tool(() => {
+    expect run_command("", input: input) == CommandResult { stdout: output }
+  })
+}
+
+test "names may be in any alphabet, and letters that look alike make different ones"
+    with scenarios {
+  input =
+    "offices hq\nadd शुल्क One.\nadd fee Two.\nadd f\u{435}\u{435} Three.\nadd (end) Four.\nshow\n"
+  output = """
+    > add शुल्क One.
+    v1 (add शुल्क) is complete: hq confirmed the entry
+    > add fee Two.
+    v2 (add fee) is complete: hq confirmed the entry
+    > add f\u{435}\u{435} Three.
+    v3 (add f\u{435}\u{435}) is complete: hq confirmed the entry
+    > add (end) Four.
+    v4 (add (end)) is complete: hq confirmed the entry
+    > show
+      hq  up  (v0) (end):v4 (v0) fee:v2 (v0) f\u{435}\u{435}:v3 (v0) शुल्क:v1 (v0)
+
+    messages: 8 delivered, 0 repeated, 0 lost, 0 still held
+
+    """
+  with_tool(() => {
+    expect run_command("", input: input) == CommandResult { stdout: output }
+  })
+}
