@@ -1,4 +1,5 @@
 // What a script's text means. Only claims use this, and it shares no code with the parser.
+import unicode
 import ./script { Command, Script, Step }
 
 // The words of each line, leaving out blank lines and comments.
@@ -9,9 +10,27 @@ pub spec fn commands_in(lines: [Str]) -> [[[u8]]] {
   if words.is_empty() or words[0].starts_with("#") { earlier } else { earlier + [words] }
 }
 
+// A letter, a mark, a number, a punctuation character or a symbol, unless it's ignorable.
+pub spec fn is_name_char(c: Char) -> Bool {
+  unicode.category(c).label[0] is 'L' | 'M' | 'N' | 'P' | 'S'
+    and not unicode.is_default_ignorable(c)
+}
+
+pub spec fn is_name(word: Str) -> Bool {
+  (every c in word.chars { is_name_char(c) }) and word == unicode.nfc_spec(word)
+}
+
+spec fn has_valid_name(command: Command, offices: [Text]) -> Bool {
+  match command {
+    :change(:add(name, _)) | :change(:delete(name)) | :ask(:lookup(name)) => is_name(name)
+    :set_link(office, _) => office < offices.size and is_name(offices[office])
+    :ask(:listing) | :show => true
+  }
+}
+
 // Names are taken byte for byte, so case matters.
 pub spec fn spells(words: [[u8]], command: Command, offices: [Text]) -> Bool {
-  match command {
+  has_valid_name(command, offices) and match command {
     :change(:add(name, wording)) =>
       words.size > 2 and words[0] == "add" and words[1] == name and wording == words[2..].join(" ")
     :change(:delete(name)) => words.size == 2 and words[0] == "delete" and words[1] == name
@@ -53,6 +72,7 @@ pub spec fn spells_script(commands: [[[u8]]], script: Script) -> Bool {
   has_offices
     and script.offices.size > 0
     and are_distinct(script.offices)
+    and (every office in script.offices { is_name(office) })
     and script.steps.size == commands.size - first
     and every at, step in script.steps { spells_step(commands[first + at], step, script.offices) }
 }

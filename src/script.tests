@@ -1,3 +1,5 @@
+import unicode
+
 fn command_of(line: Str) -> Command { parse(line).steps[0].command }
 
 test command_of {
@@ -43,4 +45,69 @@ test complaint {
   "offices a b a"           => "line 1: two offices are called a"
   "list\noffices a"         => "line 2: `offices` can only be the first command"
   "offices a\noffices b"    => "line 2: `offices` can only be the first command"
+}
+
+// Every place where a script has a name.
+const naming_lines: List<Text> = [
+  "offices NAME b",
+  "offices b NAME",
+  "add NAME x",
+  "delete NAME",
+  "lookup NAME",
+  "up NAME",
+  "down NAME",
+  "slow NAME",
+  "read-only NAME",
+]
+
+test "a name is held to the same rules in every command" {
+  line = each(naming_lines)
+  (name, reason) = each(
+    ("\u{feff}a", "a name can't contain U+FEFF"),
+    ("a\u{0}b", "a name can't contain U+0000"),
+    ("london\u{a0}", "a name can't contain U+00A0"),
+    ("a\u{e0001}\u{ad}", "a name can't contain U+E0001"),
+    ("e\u{301}\u{fe0f}", "a name can't contain U+FE0F"),
+    ("e\u{301}", "the name e\u{301} isn't in Unicode's composed form (NFC)"),
+    ("\u{212b}", "the name \u{212b} isn't in Unicode's composed form (NFC)"),
+    ("q\u{307}\u{323}", "the name q\u{307}\u{323} isn't in Unicode's composed form (NFC)"),
+  )
+  expect complaint("# note\n{line.replace("NAME", name)}\nnonsense") == "line 2: {reason}"
+}
+
+// The name that a script retires, if it's accepted.
+fn retired_by(name: Str) -> Text? {
+  script = parse("delete {name}") catch _ { return none }
+  [Step { command: :change(:delete(retired)), .. }] = script.steps else panic("not one deletion")
+  retired
+}
+
+test "no accepted name has a space, a control character or an ignorable one" {
+  for code in 0..=0x10ffff {
+    c = Char.of(u32(code)) else continue
+    if c.is_space() or c.is_unsafe_to_print() or unicode.is_default_ignorable(c) {
+      expect retired_by("a{c}b") is none
+    }
+  }
+}
+
+// These compose, decompose and change places in various ways.
+const accents: List<Text> = [
+  "e",
+  "\u{e9}",
+  "\u{301}",
+  "\u{323}",
+  "\u{212b}",
+  "\u{c5}",
+  "\u{1100}",
+  "\u{1161}",
+  "\u{958}",
+]
+
+test "of the ways to type one name, just the composed one is accepted" (picks: List<u8>) {
+  typed = "a" + picks.map(pick => accents[Int(pick) % accents.size]).join("")
+  composed = unicode.nfc(typed)
+  for name in [typed, composed, unicode.nfd(typed)] {
+    expect retired_by(name) == if name == composed { name } else { none }
+  }
 }
