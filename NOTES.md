@@ -1,9 +1,9 @@
 # Notes
 
 ## Open questions about the spec
-- **Should names that look alike be refused, or count as one?** Here any difference in bytes makes
-  another name. So `delete fee`, with a no-break space pasted after it, says "already absent" and
-  leaves `fee` live. Two names that differ only in which control character they have print alike.
+- **Should a name be refused if it has a symbol that's drawn blank?** Unicode calls U+2800, the
+  blank Braille pattern, a symbol, and neither a space nor ignorable. So it's accepted, and
+  `delete fee` with one after the name says "already absent". U+1D159 is another.
 - **Should a carriage return on its own end a line?** Here it counts as a space. So a command that
   follows one is read as part of the wording or comment before it, and isn't run.
 
@@ -19,9 +19,13 @@
    the latest deletion whose gap took it in, or 0 if none has.
 8. Each command acts on exactly the name that the script gives, and all that the transcript says of
    it is true: the answer, the votes, and the offices that confirmed.
+9. No accepted name has a space of any kind, a control character or an ignorable one, and each
+   prints exactly as typed.
 
 ## Other rules
 - A name is one word. Names are compared byte by byte, so case matters and `Z` comes before `a`.
+- A name that README.md's rules don't allow is refused, and never repaired. That error comes ahead
+  of a wrong number of words or an unknown office. The names in `offices` are checked from the left.
 - A line ends with LF or CR LF. Spaces, tabs, form feeds and other carriage returns separate words.
 - A clause may be called `(end)` or `>`.
 - A wording can't be empty, and its words are joined by single spaces.
@@ -39,4 +43,4 @@
   that covers them.
 - A slow link holds one copy of each message, however often it's sent.
 - The whole script is checked first, so one with a mistake runs no command.
-- Control characters and direction marks in a name or a wording are always printed as U+FFFD.
+- Control characters and direction marks in a wording are always printed as U+FFFD.

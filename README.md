@@ -45,6 +45,17 @@ with `#` is a comment.
 | `read-only OFFICE` | Loses just the writes that are sent to it. |
 | `up OFFICE` | Mends its link. |
 
+The name of a clause or an office is a mistake in the script unless:
+
+- Each character is a Unicode letter, mark, number, punctuation or symbol, and isn't default
+  ignorable. That rules out no-break and zero-width spaces. The error gives the first that breaks
+  this, as in `U+00A0`.
+- It's in Unicode's composed form, NFC, so `é` has to be one character.
+
+Names are compared byte by byte. **Letters that look alike, such as a Latin and a Cyrillic `e`,
+still make different names,** so deleting one leaves the other live. Wordings and comments may have
+no-break spaces, invisible characters and separate accents.
+
 It exits with 0 if the script ran, even if outages left something unanswered, with 1 for a mistake
 in the script, 2 for a bad option or an unreadable file, and 3 if output was lost. If it's piped
 into a program that stops reading, such as `head`, it exits with 141.

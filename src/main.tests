@@ -54,8 +54,10 @@ test "an edit that never completes is named at the end" with scenarios {
 
 test "control characters in a script don't reach the terminal" with scenarios {
   with_tool(() => {
-    output = run_command("", input: "add a\u{1b}b c\u{1b}d\nlookup a\u{1b}b\nlist\nshow").stdout
-    expect output.contains("a\u{fffd}b is live at v1: c\u{fffd}d") and not output.contains("\u{1b}")
+    output = run_command("", input: "add m c\u{1b}d\nlookup m\nlist\nshow").stdout
+    expect output.contains("m is live at v1: c\u{fffd}d") and not output.contains("\u{1b}")
+    expect run_command("", input: "add a\u{1b}b c")
+      == CommandResult { exit_code: 1, stderr: "clauses: line 1: a name can't contain U+001B\n" }
   })
 }
 

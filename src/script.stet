@@ -1,6 +1,7 @@
 // Reads a script, which has one command on each line.
+import unicode
 import ./editor { Edit }
-import ./grammar { are_distinct, commands_in, spells, spells_script }
+import ./grammar { are_distinct, commands_in, is_name, is_name_char, spells, spells_script }
 import ./messages { OfficeId }
 import ./network { Link }
 import ./reader { Query }
@@ -21,6 +22,8 @@ pub type Problem =
   | unknown_office(Text)
   | repeated_office(Text)
   | late_offices
+  | char_in_name(Char)
+  | uncomposed_name(Text)
 
 pub data Invalid { line_number: Size, problem: Problem }
 
@@ -33,10 +36,14 @@ pub fn Invalid.message(self) -> Text {
     :unknown_office(name) => "there's no office called {name}"
     :repeated_office(name) => "two offices are called {name}"
     :late_offices => "`offices` can only be the first command"
+    :char_in_name(c) => "a name can't contain {code_point(c)}"
+    :uncomposed_name(name) => "the name {name} isn't in Unicode's composed form (NFC)"
   }
 
   "line {@line_number}: {reason}"
 }
+
+fn code_point(c: Char) -> Text { "U+{Int(c).hex(4).upper_ascii()}" }
 
 pub fn parse(text: Str) -> Script {
   claim if succeeds { spells_script(commands_in(text.lines()), result) }
@@ -79,11 +86,13 @@ fn Script.add_line(edit self, words: [Text], is_first: Bool) {
 }
 
 fn parse_offices(names: [Text]) -> List<Text> {
-  claim succeeds == (names.size > 0 and are_distinct(names))
+  claim succeeds
+    == (names.size > 0 and are_distinct(names) and every name in names { is_name(name) })
   claim if succeeds { result == names }
 
   if names.is_empty() { fail Problem.usage("offices NAME...") }
   for at, name in names {
+    check_name(name)
     if names[..at].has(name) { fail Problem.repeated_office(name) }
   }
 
@@ -95,6 +104,10 @@ fn parse_command(verb: Str, operands: [Text], offices: [Text]) -> Command {
   claim every meant: Command {
     if spells([verb] + operands, meant, offices) { succeeds }
   }
+
+  // The name comes first, since a no-break space in it can make a word seem to be missing.
+  takes_name = verb is "add" | "delete" | "lookup" or link_named(verb) is not none
+  if takes_name and operands.first() is some(name) { check_name(name) }
 
   if link_named(verb) is some(link) {
     [name] = operands else fail Problem.usage("{verb} OFFICE")
@@ -112,6 +125,23 @@ fn parse_command(verb: Str, operands: [Text], offices: [Text]) -> Command {
     ("list" | "show", _) => fail Problem.usage(verb)
     else => fail Problem.unknown_command(verb)
   }
+}
+
+// Names are compared byte by byte, so one with a hidden difference would miss its clause.
+fn check_name(name: Str) {
+  claim succeeds == is_name(name)
+
+  for c in name.char_list() {
+    if not is_visible(c) { fail Problem.char_in_name(c) }
+  }
+
+  if unicode.nfc(name) != name { fail Problem.uncomposed_name(name) }
+}
+
+fn is_visible(c: Char) -> Bool {
+  claim result == is_name_char(c)
+
+  unicode.is_printable(c) and c != ' ' and not unicode.is_default_ignorable(c)
 }
 
 table link_named(verb: Str) -> Link? {

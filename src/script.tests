@@ -42,6 +42,7 @@ test complaint {
   "offices oslo\nup london" => "line 2: there's no office called london"
   "down Paris"              => "line 1: there's no office called Paris"
   "offices"                 => "line 1: expected `offices NAME...`"
+  "add fee\u{a0}Pay."       => "line 1: a name can't contain U+00A0"
   "offices a b a"           => "line 1: two offices are called a"
   "list\noffices a"         => "line 2: `offices` can only be the first command"
   "offices a\noffices b"    => "line 2: `offices` can only be the first command"

@@ -319,10 +319,10 @@ test "among five offices, all three that confirm are named, and the gap has its 
   expect output.contains("\nm is absent at v2\n")
 }
 
-test "a deleted name doesn't reappear in a table because another differs by a direction mark" {
-  output = transcript("offices a\nadd fee Old.\nadd fee\u{200e} Other.\ndelete fee\nlist\nshow")
-  expect output.contains("\n  fee\u{fffd}   live  entry v2\n")
-  expect output.contains("\n  a  up  (v3) fee\u{fffd}:v2 (v0)\n")
+test "a deleted name can't reappear in a table as another that differs by a direction mark" {
+  expect transcript(
+    "offices a\nadd fee Old.\nadd fee\u{200e} Other.\ndelete fee\nlist\nshow"
+  ) fails script.Invalid { line_number: 3, problem: :char_in_name('\u{200e}') }
 }
 
 // The words of a transcript in which one name is an office, a clause, a wording and a gap's end.
@@ -338,25 +338,39 @@ fn words_about(name: Str) -> List<Text> {
   words_of(transcript(commands.join("\n")))
 }
 
-// Apart from padding, a transcript depends on a name only by printing it, and always in one way.
+// Apart from padding, a transcript depends on a name only by printing it, exactly as it was typed.
 fn check_spelling(name: Str) {
-  var printed = ""
-  for c in name.chars {
-    printed.push_char(if c.is_unsafe_to_print() { '\u{fffd}' } else { c })
-  }
-
-  expect words_about(name) == words_about("NAME").map(word => word.replace("NAME", printed))
+  expect words_about(name) == words_about("NAME").map(word => word.replace("NAME", name))
 }
 
-test "any name is spelled the same on every line" (text: Text) {
-  for name in text.words() { check_spelling(name) }
+fn is_accepted(name: Str) -> Bool {
+  _ = script.parse("lookup {name}") catch _ { return false }
+  true
+}
+
+test "any name is refused, or else spelled as typed on every line" (text: Text) {
+  for name in text.words() {
+    if is_accepted(name) { check_spelling(name) }
+  }
 }
 
 // Generated text seldom has these, so each is tried at both ends of a name, and in the middle.
-test "so is one with characters that can't be seen" {
+test "one with characters that can't be seen is refused" {
   for code in 0..=0x10ffff {
     c = Char.of(u32(code)) else continue
     is_unseen = c.is_unsafe_to_print() or unicode.category(c).label is "Cf" | "Zs"
-    if is_unseen and not "{c}".is_blank() { check_spelling("{c}a{c}b{c}") }
+    if is_unseen and not "{c}".is_blank() { expect not is_accepted("{c}a{c}b{c}") }
   }
+}
+
+test "every character that a name may have is printed as typed" {
+  var allowed = List<Text>()
+  for code in 0..=0x10ffff {
+    c = Char.of(u32(code)) else continue
+    if not c.is_space() and is_accepted("{c}") { allowed.push("{c}") }
+  }
+
+  // The hyphens keep neighbors from composing.
+  expect allowed.size > 150_000
+  for batch in allowed.chunks(100) { check_spelling(batch.join("-")) }
 }
