@@ -1,5 +1,4 @@
 // Describes what happened, with the versions behind it. Each function returns lines of text.
-import printf
 import unicode
 import ./directory { Directory, Gap, Name }
 import ./editor { Edit, Job }
@@ -183,13 +182,8 @@ fn vote_table(rows: [List<Text>], offices: [Text]) -> List<Text> {
   indented_table([margin + offices] + rows)
 }
 
-// Names have to be spelled as on other lines, but `format_table` leaves out direction marks, and
-// `lines` drops a leading U+FEFF. So the marks are replaced first, and the indent is an empty
-// column.
 fn indented_table(rows: [List<Text>]) -> List<Text> {
-  indent: List<Text> = [""]
-  printable = rows.map(row => indent + row.map(cell => printf.replace_control_chars(cell)))
-  unicode.format_table(printable, []).lines().map(line => "{line}")
+  unicode.format_table(rows, []).lines().map(line => "  {line}")
 }
 
 fn contents(directory: Directory) -> Text {
