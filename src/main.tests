@@ -102,6 +102,21 @@ test "a name that isn't what it looks like stops the run" with scenarios {
   )
 }
 
+test "a line break that isn't LF or CR LF stops the run" with scenarios {
+  expect_refusal(
+    "add fee Pay in full.\rdelete fee\nlookup fee\n",
+    "line 1: U+000D breaks the line, which may only end with LF or CR LF",
+  )
+  expect_refusal(
+    "add fee Pay in full.\n# Retire it.\u{b}delete fee\nlookup fee\n",
+    "line 2: U+000B breaks the line, which may only end with LF or CR LF",
+  )
+  expect_refusal(
+    "# Retire it.\rdelete fee\r",
+    "line 1: U+000D breaks the line, which may only end with LF or CR LF",
+  )
+}
+
 test "wordings and comments may have what names may not" with scenarios {
   input = "\u{feff}# Pasted\u{200b} from\u{a0}email\r\noffices zürich\r\n"
     + "add §4-préavis 30\u{a0}jours de pre\u{301}avis.\r\n\tlookup\t§4-préavis \r\n"
