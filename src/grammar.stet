@@ -2,6 +2,13 @@
 import unicode
 import ./script { Command, Script, Step }
 
+// Nothing that would be shown as a line break is left inside any line.
+pub spec fn are_unbroken(lines: [Str]) -> Bool {
+  every line in lines {
+    every c in line.chars { c is not '\n'..='\r' | '\u{85}' | '\u{2028}' | '\u{2029}' }
+  }
+}
+
 // The words of each line, leaving out blank lines and comments.
 pub spec fn commands_in(lines: [Str]) -> [[[u8]]] {
   last = lines.last() else return []

@@ -1,7 +1,9 @@
 // Reads a script, which has one command on each line.
 import unicode
 import ./editor { Edit }
-import ./grammar { are_distinct, commands_in, is_name, is_name_char, spells, spells_script }
+import ./grammar {
+  are_distinct, are_unbroken, commands_in, is_name, is_name_char, spells, spells_script,
+}
 import ./messages { OfficeId }
 import ./network { Link }
 import ./reader { Query }
@@ -48,9 +50,12 @@ fn code_point(c: Char) -> Text { "U+{Int(c).hex(4).upper_ascii()}" }
 pub fn parse(text: Str) -> Script {
   claim if succeeds { spells_script(commands_in(text.lines()), result) }
 
+  // No command is read as part of the line before it.
+  claim if succeeds { are_unbroken(text.lines()) }
+
   // Only a text that spells no script is refused.
   claim every meant: Script {
-    if spells_script(commands_in(text.lines()), meant) { succeeds }
+    if are_unbroken(text.lines()) and spells_script(commands_in(text.lines()), meant) { succeeds }
   }
 
   var script = Script { offices: default_offices, steps: [] }, is_first = true

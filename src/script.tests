@@ -112,3 +112,47 @@ test "of the ways to type one name, just the composed one is accepted" (picks: L
     expect retired_by(name) == if name == composed { name } else { none }
   }
 }
+
+const stray_breaks: List<(Text, Text)> = [
+  ("\r", "U+000D"),
+  ("\u{b}", "U+000B"),
+  ("\u{c}", "U+000C"),
+  ("\u{85}", "U+0085"),
+  ("\u{2028}", "U+2028"),
+  ("\u{2029}", "U+2029"),
+]
+
+fn break_complaint(line_number: Int, code: Str) -> Text {
+  "line {line_number}: {code} breaks the line, which may only end with LF or CR LF"
+}
+
+test "a stray line break is refused wherever it stands, ahead of the line's other mistakes" {
+  (stray, code) = each(stray_breaks)
+  line = each("", " ", "# note", "add m two words", "offices a a", "delete \u{a0}", "nonsense")
+  for at in 0..=line.size {
+    if not line.is_boundary(at) { continue }
+    broken = "{line[..at]}{stray}{line[at..]}"
+    expect complaint(broken) == break_complaint(1, code)
+    expect complaint("\u{feff}\r\n{broken}\r\nnonsense") == break_complaint(2, code)
+  }
+}
+
+test "the first stray break on the first bad line is the one that's reported" {
+  (first, code) = each(stray_breaks)
+  (second, _) = each(stray_breaks)
+  expect complaint("list\n# a{first}b{second}c\n{second}") == break_complaint(2, code)
+  expect complaint("nonsense\n{first}") == "line 1: there's no command called nonsense"
+}
+
+test "only LF starts a new command, and only spaces and tabs separate words" {
+  for code in 0..=0x10ffff {
+    c = Char.of(u32(code)) else continue
+    read = parse("add m x{c}list").steps.map(step => step.command) catch _ { [] }
+    expect read == match c {
+      '\n' => [:change(:add("m", "x")), :ask(:listing)]
+      ' ' | '\t' => [:change(:add("m", "x list"))]
+      _ if stray_breaks.any(stray => stray.0 == "{c}") => []
+      else => [:change(:add("m", "x{c}list"))]
+    }
+  }
+}
