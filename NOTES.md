@@ -4,8 +4,6 @@
 - **Should a name be refused if it has a symbol that's drawn blank?** Unicode calls U+2800, the
   blank Braille pattern, a symbol, and neither a space nor ignorable. So it's accepted, and
   `delete fee` with one after the name says "already absent". U+1D159 is another.
-- **Should a carriage return on its own end a line?** Here it counts as a space. So a command that
-  follows one is read as part of the wording or comment before it, and isn't run.
 
 ## Rules that must always hold
 1. Once a clause's deletion is complete, no lookup finds it until it's added again, whichever
@@ -21,12 +19,14 @@
    it is true: the answer, the votes, and the offices that confirmed.
 9. No accepted name has a space of any kind, a control character or an ignorable one, and each
    prints exactly as typed.
+10. No command is silently read as part of the line before it.
 
 ## Other rules
 - A name is one word. Names are compared byte by byte, so case matters and `Z` comes before `a`.
 - A name that README.md's rules don't allow is refused, and never repaired. That error comes ahead
   of a wrong number of words or an unknown office. The names in `offices` are checked from the left.
-- A line ends with LF or CR LF. Spaces, tabs, form feeds and other carriage returns separate words.
+- A line ends with LF or CR LF. Any other line break is refused, ahead of any other mistake on its
+  line. Only spaces and tabs separate words.
 - A clause may be called `(end)` or `>`.
 - A wording can't be empty, and its words are joined by single spaces.
 - Deleting a name that's absent still takes a version and writes a gap, and says "already absent".
@@ -42,5 +42,6 @@
 - An office that comes back isn't brought up to date. Its ghosts stay until it stores a later gap
   that covers them.
 - A slow link holds one copy of each message, however often it's sent.
-- The whole script is checked first, so one with a mistake runs no command.
+- The whole script is checked first, so one with a mistake runs no command. The error has the
+  number of the first bad line, unless the script isn't UTF-8.
 - Control characters and direction marks in a wording are always printed as U+FFFD.

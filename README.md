@@ -30,7 +30,10 @@ random order, and the same seed gives the same run.
 ## Scripts
 
 A script is the named file, or standard input. It has a command on each line, and a line that starts
-with `#` is a comment.
+with `#` is a comment. Spaces and tabs separate words, and a byte order mark at the start is skipped.
+
+A line ends with LF or CR LF. Any other line break is a mistake, even in a comment or at the very
+end: a CR on its own, U+000B, U+000C, U+0085, U+2028 or U+2029.
 
 | Command | What it does |
 |-|-|

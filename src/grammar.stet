@@ -2,11 +2,13 @@
 import unicode
 import ./script { Command, Script, Step }
 
-// Nothing that would be shown as a line break is left inside any line.
+// Nothing that would be shown as a line break is left inside the line.
+pub spec fn is_unbroken(line: Str) -> Bool {
+  every c in line.char_list() { c is not '\n'..='\r' | '\u{85}' | '\u{2028}' | '\u{2029}' }
+}
+
 pub spec fn are_unbroken(lines: [Str]) -> Bool {
-  every line in lines {
-    every c in line.chars { c is not '\n'..='\r' | '\u{85}' | '\u{2028}' | '\u{2029}' }
-  }
+  every line in lines { is_unbroken(line) }
 }
 
 // The words of each line, leaving out blank lines and comments.

@@ -2,7 +2,8 @@
 import unicode
 import ./editor { Edit }
 import ./grammar {
-  are_distinct, are_unbroken, commands_in, is_name, is_name_char, spells, spells_script,
+  are_distinct, are_unbroken, commands_in, is_name, is_name_char, is_unbroken, spells,
+  spells_script,
 }
 import ./messages { OfficeId }
 import ./network { Link }
@@ -26,6 +27,7 @@ pub type Problem =
   | late_offices
   | char_in_name(Char)
   | uncomposed_name(Text)
+  | stray_break(Char)
 
 pub data Invalid { line_number: Size, problem: Problem }
 
@@ -40,6 +42,7 @@ pub fn Invalid.message(self) -> Text {
     :late_offices => "`offices` can only be the first command"
     :char_in_name(c) => "a name can't contain {code_point(c)}"
     :uncomposed_name(name) => "the name {name} isn't in Unicode's composed form (NFC)"
+    :stray_break(c) => "{code_point(c)} breaks the line, which may only end with LF or CR LF"
   }
 
   "line {@line_number}: {reason}"
@@ -63,7 +66,13 @@ pub fn parse(text: Str) -> Script {
   for at, line in lines {
     invariant is_first == commands_in(lines[..at]).is_empty()
     invariant spells_script(commands_in(lines[..at]), script)
+    invariant are_unbroken(lines[..at])
 
+    if stray_break_in(line) is some(c) {
+      fail Invalid { line_number: at + 1, problem: :stray_break(c) }
+    }
+
+    // `words` also splits at CR and form feeds, but the line has none.
     words: List<Text> = line.words().map(word => "{word}")
     if words.is_empty() or words[0].starts_with("#") { continue }
 
@@ -75,6 +84,14 @@ pub fn parse(text: Str) -> Script {
   }
 
   script
+}
+
+fn stray_break_in(line: Str) -> Char? {
+  claim (result is none) == is_unbroken(line)
+
+  line.chars.first_where(c => {
+    c is '\n' | '\u{b}' | '\u{c}' | '\r' | '\u{85}' | '\u{2028}' | '\u{2029}'
+  })
 }
 
 fn Script.add_line(edit self, words: [Text], is_first: Bool) {
