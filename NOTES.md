@@ -20,6 +20,7 @@
 9. No accepted name has a space of any kind, a control character or an ignorable one, and each
    prints exactly as typed.
 10. No command is silently read as part of the line before it.
+11. The summary's counts are true.
 
 ## Other rules
 - A name is one word. Names are compared byte by byte, so case matters and `Z` comes before `a`.
@@ -41,7 +42,10 @@
 - An outage destroys nothing that's stored, at an office or at the editor.
 - An office that comes back isn't brought up to date. Its ghosts stay until it stores a later gap
   that covers them.
-- A slow link holds one copy of each message, however often it's sent.
+- A slow link holds one copy of each message, however often it's sent. The other copies aren't
+  counted as held or as lost.
+- The summary counts requests and replies. "Repeated" is the extra copies that the network made,
+  each of which is then counted again as delivered or lost.
 - The whole script is checked first, so one with a mistake runs no command. The error has the
   number of the first bad line, unless the script isn't UTF-8.
 - Control characters and direction marks in a wording are always printed as U+FFFD.

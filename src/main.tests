@@ -52,6 +52,26 @@ test "an edit that never completes is named at the end" with scenarios {
   })
 }
 
+test "the summary counts held messages, and not the offices that hold them" with scenarios {
+  input = "offices hq\nslow hq\nadd fee Pay in full.\nlookup fee\nlist\n"
+  output = """
+    > slow hq
+    > add fee Pay in full.
+    v1 (add fee) is in progress: no office confirmed the entry
+    > lookup fee
+    no answer: no office replied, which isn't a majority of 1
+    > list
+    no answer: no office replied, which isn't a majority of 1
+
+    v1 (add fee) is in progress: no office confirmed the entry
+    messages: 0 delivered, 0 repeated, 0 lost, 3 still held
+
+    """
+  with_tool(() => {
+    expect run_command("", input: input) == CommandResult { stdout: output }
+  })
+}
+
 test "control characters in a script don't reach the terminal" with scenarios {
   with_tool(() => {
     output = run_command("", input: "add m c\u{1b}d\nlookup m\nlist\nshow").stdout

@@ -47,3 +47,24 @@ test "messages are lost and repeated at about the given rates" {
   expect 650 < arrivals(Faults { loss: 30 }).size < 750
   expect 1850 < arrivals(Faults { repeats: 50 }).size < 2150
 }
+
+// Office 0 is up, 1 is down, and 2 and 3 are slow. No two messages are alike.
+test "every message that's sent or repeated is counted as delivered, lost or held" (
+  faults: Faults,
+  offices: List<u8>,
+) {
+  var network = Network.new(4, faults)
+  for at, link in [Link.up, :down, :slow, :slow] { network.set_link(at, link) }
+  for id, office in offices {
+    network.send([Message { ..read_request(Int(office) % 4), client: :reader(id) }])
+  }
+
+  arrived = network.drain()
+  Traffic { delivered, repeated, lost } = network.traffic
+  held = offices.count(office => office % 4 >= 2)
+  expect delivered == arrived.size and network.held_count() == held
+  expect offices.size + repeated == delivered + lost + held
+  expect delivered - Set.of(arrived).size <= repeated <= delivered
+  if faults.loss == 0 { expect lost == offices.count(office => office % 4 == 1) }
+  if faults.repeats == 0 { expect repeated == 0 }
+}

@@ -1,6 +1,7 @@
 // Plays generated scripts, and judges each transcript by its text alone, against a plain map.
 import random
 import unicode
+import ./network { Link }
 
 // In byte order. Some differ only by case, and one is also a command.
 const names: List<Text> = ["Indemnity", "Z", "indemnity", "indemnity-2", "list", "préavis"]
@@ -300,6 +301,42 @@ test "so does a long one, with any number of offices" {
   }
 
   check_script(office_count, Faults { loss: 20, repeats: 20 }, actions)
+}
+
+type FewTimes = Size where it <= 6
+
+// Four of the seven offices are up and nothing is lost by chance, so each command asks every office
+// just once, and each request that arrives is answered.
+test "the summary counts every request and reply of the run" (
+  links: [Link; 3],
+  additions: FewTimes,
+  lookups: FewTimes,
+  ends_with_outage: Bool,
+) {
+  var text = "offices {all_offices.join(" ")}\n"
+  for id, link in links {
+    text.add("{link.name.replace("_", "-")} {all_offices[id]}\n")
+  }
+
+  text.add("add m x\n".repeat(additions) + "lookup m\n".repeat(lookups))
+  if ends_with_outage { text.add("down {all_offices[0]}\n") }
+
+  requests = additions + lookups
+  var arrived = 4 * requests, lost = 0, held = 0
+  for id, link in links {
+    match link {
+      :up => arrived += requests
+      :down => lost += requests
+      :slow => if id == 0 and ends_with_outage { lost += requests } else { held += requests }
+      :read_only => {
+        arrived += lookups
+        lost += additions
+      }
+    }
+  }
+
+  expect transcript(text).lines().last()
+    == "messages: {2 * arrived} delivered, 0 repeated, {lost} lost, {held} still held"
 }
 
 test "names that differ by case are different clauses" {
