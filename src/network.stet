@@ -48,7 +48,17 @@ pub spec fn Network.carries_no_more_than(self, before: Network) -> Bool {
   every message: Message { not @carries(message) or before.carries(message) }
 }
 
+pub spec fn Network.held_messages(self) -> [Message] { @held.flat_map(messages => messages.keys()) }
+
+// How many of the messages on their way no slow link will hold.
+spec fn Network.due_count(self) -> Int {
+  @moving.count(message => @links.get(message.office) != :slow)
+}
+
 pub fn Network.new(office_count: Size, faults: Faults) -> Network {
+  claim result.traffic == Traffic { delivered: 0, lost: 0, repeated: 0 }
+  claim every message: Message { not result.carries(message) }
+
   Network {
     faults,
     rng: random.new(faults.seed),
@@ -57,10 +67,15 @@ pub fn Network.new(office_count: Size, faults: Faults) -> Network {
   }
 }
 
-pub fn Network.held_count(self) -> i128 { @held.sum(messages => i128(messages.size)) }
+pub fn Network.held_count(self) -> i128 {
+  claim result == @held_messages().size
+
+  @held.sum(messages => i128(messages.size))
+}
 
 pub fn Network.send(edit self, take messages: List<Message>) {
   proved require every message in messages { message.office < @links.size }
+  claim @traffic == old @traffic, @moving == old @moving + old messages, @held == old @held
 
   @moving.append(messages)
 }
@@ -68,6 +83,9 @@ pub fn Network.send(edit self, take messages: List<Message>) {
 pub fn Network.set_link(edit self, office: OfficeId, link: Link) {
   proved require office < @links.size
   claim @carries_no_more_than(old self)
+
+  // Only `receive` loses messages, and it counts them.
+  claim (old self).carries_no_more_than(self), @traffic == old @traffic
 
   @links[office] = link
   if link is not :slow {
@@ -86,6 +104,18 @@ pub fn Network.can_carry(self, message: Message) -> Bool {
   }
 }
 
+// Each message that has left the network is counted, as delivered if it arrived, or else as lost.
+// A repeat is counted if it left a copy behind.
+spec fn Network.has_counted(self, arrived: Message?, before: Network) -> Bool {
+  delivered = @traffic.delivered - before.traffic.delivered
+  repeated = @traffic.repeated - before.traffic.repeated
+  lost = @traffic.lost - before.traffic.lost
+  delivered == Int(arrived is not none)
+    and (repeated == 0 or (repeated == 1 and arrived is some(message) and @moving.has(message)))
+    and lost >= 0
+    and @due_count() == before.due_count() + repeated - delivered - lost
+}
+
 // Returns the next message to arrive, or none once the network is quiet.
 pub fn Network.receive(edit self) -> Message? {
   claim @carries_no_more_than(old self)
@@ -96,6 +126,13 @@ pub fn Network.receive(edit self) -> Message? {
   claim if result is some(message) {
     link = @links[message.office]
     link is :up or (link is :read_only and message.body is not :request(:store(_)))
+  }
+
+  claim @has_counted(result, old self)
+
+  // A slow office's messages are all kept.
+  claim every message: Message {
+    if @links.get(message.office) == :slow { @carries(message) == (old self).carries(message) }
   }
 
   while not @moving.is_empty() {
