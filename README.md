@@ -118,18 +118,23 @@ has to be said of each command.
 - An edit only completes in the command that makes it or that changes a link, which then says so.
 
 **Outages.** No message reaches or leaves an office that's `down` or `slow`, and no write reaches
-one that's `read-only`.
+one that's `read-only`. A slow link keeps what it holds, and lets it all go when the link changes.
+
+**The summary.** The network counts each message as it delivers, repeats or loses it, and nothing
+else that it does changes those counts. The last line of a transcript states them as the last
+command left them, with the number of messages that are held. None is still on its way.
 
 **Panics.** The program never panics, unless it runs out of memory or counts 2^56 edits, reads or
 messages.
 
 ## What's only tested
 
-- That the simulated network loses and repeats messages at the given rates, that a slow link keeps
-  what it holds, and that a message gets through in the end. Losses are random, so no proof says
-  that a command returns.
+- That the simulated network loses and repeats messages at the given rates, and that a message gets
+  through in the end. Losses are random, so no proof says that a command returns.
+- That a whole run's counts add up to the requests and replies that its commands call for.
 - The rest of a transcript: the tables of votes, `show`, the ends of a deletion's gap, "already
-  absent", what follows "no answer:" or "in progress:", and the summary.
+  absent", what follows "no answer:" or "in progress:", and the closing reminder of an edit in
+  progress.
 - Writing the lines out, replacing control characters, the options, the error messages and the exit
   codes.
 - That a name is spelled the same on every line.

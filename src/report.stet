@@ -6,7 +6,7 @@ import ./messages { Write }
 import ./network { Link, Traffic }
 import ./poll { Poll }
 import ./simulation { Reading, Simulation }
-import ./transcript { confirmation, in_words, states_answer, those_of, title_of }
+import ./transcript { confirmation, in_words, states_answer, states_counts, those_of, title_of }
 
 pub fn of_reading(reading: Reading, offices: [Text]) -> List<Text> {
   proved require reading.reader.poll.replies.size == offices.size
@@ -88,6 +88,8 @@ pub fn of_offices(simulation: Simulation, offices: [Text]) -> List<Text> {
 }
 
 pub fn of_traffic(traffic: Traffic, held: i128) -> Text {
+  claim states_counts(result, traffic, held)
+
   "messages: {traffic.delivered} delivered, {traffic.repeated} repeated, "
     + "{traffic.lost} lost, {held} still held"
 }

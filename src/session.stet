@@ -5,7 +5,7 @@ import ./network { Faults }
 import ./report
 import ./script { Command, Script }
 import ./simulation { Simulation }
-import ./transcript { is_true_report }
+import ./transcript { is_true_report, states_counts }
 
 pub fn play<E>(script: Script, faults: Faults, write: fn([u8]) fails E) {
   proved require every step in script.steps { step.command.fits(script.offices.size) }
@@ -27,6 +27,16 @@ pub fn play<E>(script: Script, faults: Faults, write: fn([u8]) fails E) {
     }
   }
 
+  // The summary is of what the last one left.
+  claim before summary(given, _) {
+    run.calls.size == script.steps.size
+      and if run.calls.size == 0 {
+        last Simulation.new returned fresh and identical(given, fresh)
+      } else {
+        last run(left, _, _) returned _ and identical(given, left)
+      }
+  }
+
   // Each is printed with its report before the next is run, and the summary comes last.
   claim before print(lines, _) {
     if script.steps.get(print.calls.size) is some(step) {
@@ -34,6 +44,8 @@ pub fn play<E>(script: Script, faults: Faults, write: fn([u8]) fails E) {
         and last run returned reported
         and lines.first() == "> {step.text}"
         and lines[1..] == reported
+    } else {
+      last summary returned closing and lines == closing
     }
   }
 
@@ -52,6 +64,7 @@ fn run(edit simulation: Simulation, command: Command, offices: [Text]) -> List<T
   proved require simulation.is_editor_at_rest()
   claim is_true_report(result, command, offices, old simulation, simulation)
   claim simulation.is_editor_at_rest()
+  claim if (old simulation).is_quiet() { simulation.is_quiet() }
 
   match command {
     :change(change) => {
@@ -79,6 +92,11 @@ fn edit_status(completed: Job?, simulation: Simulation, offices: [Text]) -> List
 
 fn summary(simulation: Simulation, offices: [Text]) -> List<Text> {
   proved require simulation.office_count() == offices.size
+
+  // No message is still on its way, where the counts would miss it.
+  proved require simulation.is_quiet()
+  claim result.last() is some(line)
+    and states_counts(line, simulation.network.traffic, simulation.network.held_messages().size)
 
   var lines: List<Text> = [""]
   lines.append(edit_status(none, simulation, offices))

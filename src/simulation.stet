@@ -14,6 +14,9 @@ pub type Simulation { pub readonly cluster: Cluster, pub readonly network: Netwo
   // An edit that's complete stays complete.
   claim every method { @completed() >= (old self).completed() }
   claim every method { @office_count() == (old self).office_count() }
+  claim every method {
+    if (old self).is_quiet() { @is_quiet() }
+  }
 
 // A read has no answer if it couldn't reach a majority.
 pub data Reading { reader: Reader, answer: Answer? }
@@ -27,6 +30,8 @@ pub spec fn Simulation.edits(self) -> [Edit] { @cluster.past.edits }
 pub spec fn Simulation.completed(self) -> Size { @cluster.editor.completed }
 
 pub spec fn Simulation.office_count(self) -> Size { @cluster.offices.size }
+
+pub spec fn Simulation.is_quiet(self) -> Bool { @network.moving.is_empty() }
 
 // The editor has got as far as the links allow. No message of its own that's on the way could get
 // through, and nor could any request that it would repeat.
@@ -42,7 +47,7 @@ pub spec fn Simulation.is_editor_at_rest(self) -> Bool {
 pub fn Simulation.new(office_count: Size, faults: Faults) -> Simulation {
   claim result.edits().is_empty(), result.office_count() == office_count
   claim every link in result.network.links { link is :up }
-  claim result.is_editor_at_rest()
+  claim result.is_editor_at_rest(), result.is_quiet()
 
   Simulation { cluster: Cluster.new(office_count), network: Network.new(office_count, faults) }
 }
@@ -118,7 +123,7 @@ fn Simulation.settle(edit self) -> Finished {
 
   claim if can_write(@network.links) { @cluster.editor.job is none }
   claim every id, _ in old @cluster.readers { @cluster.readers.has(id) or result.readings.has(id) }
-  claim @is_editor_at_rest()
+  claim @is_editor_at_rest(), @is_quiet()
   claim if (old self).is_editor_at_rest() { @cluster.editor == old @cluster.editor }
 
   var finished = Finished {}

@@ -1,7 +1,7 @@
 // What a transcript has to say. Only claims use this, and it shares no code with the report.
 import ./editor { Edit }
 import ./history { is_right }
-import ./network { can_read, can_write }
+import ./network { Traffic, can_read, can_write }
 import ./reader { Answer, Query }
 import ./script { Command }
 import ./simulation { Simulation }
@@ -94,6 +94,15 @@ pub spec fn states_answer(line: [u8], query: Query, answer: Answer) -> Bool {
     }
     else => false
   }
+}
+
+pub spec fn states_counts(line: [u8], traffic: Traffic, held: Int) -> Bool {
+  line
+    == "messages: "
+      + (signed_decimal(traffic.delivered) + " delivered, ")
+      + (signed_decimal(traffic.repeated) + " repeated, ")
+      + (signed_decimal(traffic.lost) + " lost, ")
+      + (signed_decimal(held) + " still held")
 }
 
 pub spec fn title_of(version: Int, change: Edit) -> [u8] {
