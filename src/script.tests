@@ -10,6 +10,7 @@ test command_of {
   "add Fee In FULL"            => :change(:add("Fee", "In FULL"))
   "delete Fee"                 => :change(:delete("Fee"))
   "lookup Fee"                 => :ask(:lookup("Fee"))
+  "delete >"                   => :change(:delete(">"))
   "list"                       => :ask(:listing)
   "show"                       => :show
   "up london"                  => :set_link(0, :up)
