@@ -109,7 +109,8 @@ simulated network, and that no node loses what it has stored.
 has to be said of each command.
 
 - Each line is read as the command that it spells, with its name unchanged. Every valid script is
-  accepted, and no other.
+  accepted, and no other. That includes the rules above on names and on line breaks, taking Stet's
+  tables of Unicode 17.0 as given.
 - A valid script that has been read is played. Its commands are run once each and in order, each on
   the library that the one before it left, and each is followed by its own report.
 - The first line of a lookup's or a listing's report states a right answer, or else "no answer".
@@ -137,7 +138,9 @@ messages.
   progress.
 - Writing the lines out, replacing control characters, the options, the error messages and the exit
   codes.
-- That a name is spelled the same on every line.
+- That the rules on names leave out every space and control character, and that a name is printed
+  exactly as typed on every line. Both are tried on every character of Unicode.
+- Which mistake in a script is reported, and its line number.
 - That a slow office's backlog doesn't grow with retries, or slow other commands down.
 
 src/session.tests plays generated scripts with up to seven offices, and checks each transcript
