@@ -1,9 +1,8 @@
 # Notes
 
 ## Open questions about the spec
-- **Should a name be refused if it has a symbol that's drawn blank?** Unicode calls U+2800, the
-  blank Braille pattern, a symbol, and neither a space nor ignorable. So it's accepted, and
-  `delete fee` with one after the name says "already absent". U+1D159 is another.
+- **Should a comparison's counts have thousands separators?** The ticket only shows small ones. They
+  have none, as in the summary, so it says `20000 missing` where a listing says `20,000 clauses`.
 
 ## Rules that must always hold
 1. Once a clause's deletion is complete, no lookup finds it until it's added again, whichever
@@ -21,6 +20,11 @@
    prints exactly as typed.
 10. No command is silently read as part of the line before it.
 11. The summary's counts are true.
+12. An office that's reported repaired or up to date holds exactly what an office that missed no
+    edit would.
+13. No repair changes a lookup's or a listing's answer, or lowers any office's version of a name,
+    however messages are lost, repeated or delayed.
+14. A comparison names exactly the clauses on which the office differs.
 
 ## Other rules
 - A name is one word. Names are compared byte by byte, so case matters and `Z` comes before `a`.
@@ -28,7 +32,7 @@
   of a wrong number of words or an unknown office. The names in `offices` are checked from the left.
 - A line ends with LF or CR LF. Any other line break is refused, ahead of any other mistake on its
   line. Only spaces and tabs separate words.
-- A clause may be called `(end)` or `>`.
+- A clause may be called `(end)` or `>`, and a name may have a symbol that's drawn blank.
 - A wording can't be empty, and its words are joined by single spaces.
 - Deleting a name that's absent still takes a version and writes a gap, and says "already absent".
 - While an edit is in progress, a lookup may give the old answer or the new, in any order.
@@ -40,8 +44,16 @@
 - A read that can't reach a majority says "no answer", and isn't tried again later.
 - With an even number of offices, half of them isn't a majority.
 - An outage destroys nothing that's stored, at an office or at the editor.
-- An office that comes back isn't brought up to date. Its ghosts stay until it stores a later gap
-  that covers them.
+- No office is repaired unasked. One that comes back keeps its ghosts until it's repaired, or stores
+  a later gap that covers them.
+- A repair is all or nothing. It isn't an edit, and takes no version.
+- While an edit is in progress, `compare` and `repair` give one `refused:` line, and send nothing.
+  If no majority can be read, they give the one `no answer:` line that `list` would, and stop there.
+- Otherwise each sends what one `list` would, and then one request to each office that it takes.
+  `repair` also sends one write to each that replied and is behind. Each of these gets one reply if
+  it arrives, and without `--loss` none is sent twice.
+- A comparison or a repair that fails isn't tried again later. A slow office answers the request
+  when its link is mended, and that reply is counted but ignored.
 - A slow link holds one copy of each message, however often it's sent. The other copies aren't
   counted as held or as lost.
 - The summary counts requests and replies. "Repeated" is the extra copies that the network made,
