@@ -32,7 +32,7 @@
   of a wrong number of words or an unknown office. The names in `offices` are checked from the left.
 - A line ends with LF or CR LF. Any other line break is refused, ahead of any other mistake on its
   line. Only spaces and tabs separate words.
-- A clause may be called `(end)` or `>`, and a name may have a symbol that's drawn blank.
+- A clause may be called `(end)` or `>`.
 - A wording can't be empty, and its words are joined by single spaces.
 - Deleting a name that's absent still takes a version and writes a gap, and says "already absent".
 - While an edit is in progress, a lookup may give the old answer or the new, in any order.

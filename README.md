@@ -56,8 +56,10 @@ The name of a clause or an office is a mistake in the script unless:
 - It's in Unicode's composed form, NFC, so `é` has to be one character.
 
 Names are compared byte by byte. **Letters that look alike, such as a Latin and a Cyrillic `e`,
-still make different names,** so deleting one leaves the other live. Wordings and comments may have
-no-break spaces, invisible characters and separate accents.
+still make different names,** so deleting one leaves the other live. **Symbols that are drawn blank,
+such as U+2800 and U+1D159, are allowed too,** so `delete fee` with one after the name says "already
+absent", and leaves `fee` live. Wordings and comments may have no-break spaces, invisible characters
+and separate accents.
 
 It exits with 0 if the script ran, even if outages left something unanswered, with 1 for a mistake
 in the script, 2 for a bad option or an unreadable file, and 3 if output was lost. If it's piped

@@ -93,6 +93,11 @@ test "no accepted name has a space, a control character or an ignorable one" {
   }
 }
 
+test "a symbol that's drawn blank is allowed in a name" {
+  name = each("fee\u{2800}", "fee\u{1d159}")
+  expect retired_by(name) == name
+}
+
 // These compose, decompose and change places in various ways.
 const accents: List<Text> = [
   "e",
