@@ -1,6 +1,6 @@
 // One majority read: a client asks each office for its gap at one place, and the highest version
 // wins. Any two majorities share an office, so some reply knows of each completed edit.
-import ./directory { Entry, Gap, Name, Place, Vote }
+import ./directory { Entry, Gap, Name, Place, Version, Vote }
 import ./messages { Body, Client, Message, OfficeId }
 
 pub type Side = below | above
@@ -76,6 +76,16 @@ pub fn Poll.winner(self, name: Name) -> Vote {
     gap = reply else continue
     vote = gap.vote(name) else never
     if vote.version > newest.version { newest = vote }
+  }
+
+  newest
+}
+
+// The winning version of any name that's inside every reply's gap.
+pub fn Poll.newest_gap(self) -> Version {
+  var newest: Version = 0
+  for reply in @replies {
+    if reply is some(gap) { newest = max(newest, gap.version) }
   }
 
   newest
