@@ -92,6 +92,12 @@ pub fn Directory.gap_at(self, place: Place) -> Gap {
   Gap { below: @entries.get(at - 1), version: @gap_versions[at], above: @entries.get(at) }
 }
 
+pub fn Directory.look_up(self, name: Name) -> Vote {
+  claim result == @vote(name)
+
+  @gap_at(:before(name)).vote(name) else never
+}
+
 // A new name splits its gap in two, and both halves keep that gap's version.
 pub fn Directory.store(edit self, entry: Entry) {
   claim @entries.has(entry)
