@@ -4,8 +4,9 @@
 import ./counts { one_more }
 import ./directory { Version }
 import ./editor { Edit, Editor, Job }
+import ./errand { Errand }
 import ./history { is_right }
-import ./messages { Client, Message, OfficeId, ReaderId, Reply, Request }
+import ./messages { Client, ErrandId, Message, OfficeId, ReaderId, Reply, Request }
 import ./office { Office }
 import ./reader { Answer, Query, Reader }
 import ./proofs/backlog { reader_backlog, stage_backlog }
@@ -21,6 +22,8 @@ pub type Cluster {
   pub readonly editor: Editor,
   pub readonly readers: Map<ReaderId, Reader> = Map(),
   pub readonly next_reader: ReaderId = 0,
+  pub readonly errand: Errand? = none,
+  pub readonly next_errand: ErrandId = 0,
   pub readonly past: ProofOnly<Past>,
   pub readonly sent: ProofOnly<List<Message>> = proof_only([]),
 }
@@ -90,6 +93,7 @@ pub spec fn Cluster.is_busy(self, client: Client) -> Bool {
   match client {
     :editor(version) => @editor.job?.version == version
     :reader(id) => @readers.has(id)
+    :errand(id) => @errand is some(errand) and errand.id == id and errand.reply is none
   }
 }
 
@@ -99,6 +103,8 @@ pub spec fn Cluster.awaits(self, message: Message) -> Bool {
     :editor(_) => @editor.awaits(message)
     :reader(id) =>
       @readers.get(id) is some(reader) and reader.poll.awaits(message.office, message.body)
+    :errand(_) =>
+      @is_busy(message.client) and (message.body is :reply(_) or @errand?.message() == message)
   }
 }
 
@@ -117,6 +123,7 @@ pub spec fn Cluster.backlog(self, client: Client) -> Int {
     } else {
       0
     }
+    :errand(_) => Int(@is_busy(client))
   }
 }
 
@@ -188,6 +195,15 @@ pub fn Cluster.abandon_read(edit self, id: ReaderId) -> Reader? {
   @readers.swap_remove(id)
 }
 
+// It takes the place of any errand that's still open.
+pub fn Cluster.begin_errand(edit self, office: OfficeId, take request: Request) {
+  @errand = Errand { id: @next_errand, office, request }
+  @next_errand = one_more(@next_errand)
+}
+
+// Returns its reply, if one has come.
+pub fn Cluster.end_errand(edit self) -> Reply? { @errand.take()?.reply }
+
 // What the clients send when they begin, and again whenever they tire of waiting.
 pub fn Cluster.send_requests(edit self) -> List<Message> {
   claim @continues(old self), identical(@readers, old @readers), @editor == old @editor
@@ -207,6 +223,7 @@ pub fn Cluster.send_requests(edit self) -> List<Message> {
     requests.append(reader.requests(:reader(id)))
   }
 
+  if @errand is some(errand) and errand.reply is none { requests.push(errand.message()) }
   @sent = proof_only(@sent + requests)
   requests
 }
@@ -221,6 +238,10 @@ pub fn Cluster.deliver(edit self, message: Message) -> Outcome {
     :reply(reply) => match message.client {
       :editor(version) => @deliver_to_editor(version, message.office, reply)
       :reader(id) => @deliver_to_reader(id, message.office, reply)
+      :errand(id) => {
+        if edit @errand is some(errand) { errand.receive(id, reply) }
+        :send([])
+      }
     }
   }
 }

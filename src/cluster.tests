@@ -132,3 +132,13 @@ test "an abandoned read ignores its replies" {
   trial.finish()
   expect trial.answers == 0
 }
+
+test "an errand ignores a late reply to an earlier one" {
+  var cluster = Cluster.new(1)
+  cluster.begin_errand(0, :contents)
+  request = cluster.send_requests()[0]
+  :send([late_reply]) = cluster.deliver(request) else panic("an office replies")
+  cluster.begin_errand(0, :contents)
+  _ = cluster.deliver(late_reply)
+  expect cluster.end_errand() is none
+}

@@ -1,19 +1,20 @@
 // What the nodes say to each other. A client sends requests to offices, which only ever reply.
-import ./directory { Entry, Gap, Name, Place, Version, Vote }
+import ./directory { Directory, Entry, Gap, Name, Place, Version, Vote }
 
 // Offices are numbered from 0.
 pub type OfficeId = Size
 pub type ReaderId = Size
+pub type ErrandId = Size
 
-// No two edits or reads share a Client. So any reply that's addressed to one was made after it
-// began, and a late reply to an earlier one can't be mistaken for it.
-pub type Client = editor(Version) | reader(ReaderId)
+// No two edits, reads or errands share a Client. So any reply that's addressed to one was made
+// after it began, and a late reply to an earlier one can't be mistaken for it.
+pub type Client = editor(Version) | reader(ReaderId) | errand(ErrandId)
 
 // An addition writes an entry, and a deletion writes a gap.
 pub type Write = entry(Entry) | gap(Gap)
 
-pub type Request = gap_at(Place) | store(Write)
-pub type Reply = gap(Gap) | stored
+pub type Request = gap_at(Place) | store(Write) | contents
+pub type Reply = gap(Gap) | stored | contents(Directory)
 pub type Body = request(Request) | reply(Reply)
 
 pub data Message { client: Client, office: OfficeId, body: Body }

@@ -22,6 +22,7 @@ pub spec fn Office.has_handled(self, request: Request, before: Office, reply: Re
         if gap.vote(name) is some(vote) { vote == @directory.vote(name) }
       }
     :store(write) => @has_applied(write, before) and reply is :stored
+    :contents => self == before and reply == :contents(@directory)
   }
 }
 
@@ -55,5 +56,6 @@ pub fn Office.handle(edit self, request: Request) -> Reply? {
       @newest = write.version()
       :stored
     }
+    :contents => :contents(@directory)
   }
 }

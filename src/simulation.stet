@@ -1,9 +1,10 @@
 // Joins the nodes to the simulated network. Each action runs until it has finished, or until the
 // offices that can be reached have nothing more to say.
 import ./cluster { Cluster, is_right_answer }
+import ./directory { Directory }
 import ./editor { Edit, Job }
 import ./history { is_right }
-import ./messages { Message, OfficeId, ReaderId }
+import ./messages { Message, OfficeId, ReaderId, Reply, Request }
 import ./network { Faults, Link, Network, can_read, can_write }
 import ./reader { Answer, Query, Reader }
 import ./proofs/progress { only_an_outage_stalls }
@@ -99,6 +100,19 @@ pub fn Simulation.ask(edit self, query: Query) -> Reading {
   if @settle().readings.get(id) is some(reading) { return reading }
   reader = @cluster.abandon_read(id) else never
   Reading { reader, answer: none }
+}
+
+// Asks one office what it holds. Returns none if it doesn't reply.
+pub fn Simulation.fetch(edit self, office: OfficeId) -> Directory? {
+  :contents(directory) = try @run_errand(office, :contents) else never
+  directory
+}
+
+// An errand that gets no reply is dropped, so that a later command won't send it again.
+fn Simulation.run_errand(edit self, office: OfficeId, take request: Request) -> Reply? {
+  @cluster.begin_errand(office, request)
+  _ = @settle()
+  @cluster.end_errand()
 }
 
 spec fn Simulation.stands_behind(self, finished: Finished) -> Bool {

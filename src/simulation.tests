@@ -134,3 +134,22 @@ test "what's held is limited by the work that was asked for, however often it's 
       <= slow_links * (rounds + rounds_of(simulation.cluster.editor.job))
   }
 }
+
+test "an office that can be read from says what it holds, on any network" (
+  faults: Faults,
+  link: Link,
+) {
+  var simulation = Simulation.new(1, faults)
+  _ = simulation.make_edit(:add("m", "x"))
+  _ = simulation.set_link(0, link)
+  directory = simulation.cluster.offices[0].directory
+  expect simulation.fetch(0) == if link is :up | :read_only { directory } else { none }
+}
+
+test "a request that was held is answered later, but isn't sent again" {
+  var simulation = Simulation.new(1, Faults {})
+  _ = simulation.set_link(0, :slow)
+  expect simulation.fetch(0) is none and simulation.network.held_count() == 1
+  _ = simulation.set_link(0, :up)
+  expect simulation.network.traffic.delivered == 2
+}
