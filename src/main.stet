@@ -16,6 +16,7 @@ import ./session
 //   lookup NAME        ask a majority for a clause
 //   list               ask a majority for the live names
 //   show               print each office's own directory
+//   compare [OFFICE]   say how an office, or each office, differs from the majority
 //   down OFFICE        lose its messages
 //   slow OFFICE        hold its messages back
 //   read-only OFFICE   lose the writes that are sent to it

@@ -1,6 +1,8 @@
 // Describes what happened, with the versions behind it. Each function returns lines of text.
 import unicode
-import ./directory { Directory, Gap, Name }
+import ./checkup { Checkup }
+import ./comparison { Difference }
+import ./directory { Directory, Gap, Name, Version, Vote }
 import ./editor { Edit, Job }
 import ./messages { Write }
 import ./network { Link, Traffic }
@@ -76,6 +78,21 @@ pub fn of_refusal(in_progress: Job) -> Text {
   "refused: {title(in_progress)} is still in progress"
 }
 
+pub fn of_checkup(checkup: Checkup, office: Text, version: Version) -> List<Text> {
+  match checkup {
+    :no_reply => ["{office} didn't reply"]
+    :up_to_date => ["{office} is up to date at v{version}"]
+    :behind(differences) => {
+      var lines: List<Text> = ["{office} is behind v{version}: {tally(differences)}"]
+      if not differences.is_empty() {
+        lines.append(vote_table(differences.map(difference_row), [office, "majority"]))
+      }
+
+      lines
+    }
+  }
+}
+
 pub fn of_offices(simulation: Simulation, offices: [Text]) -> List<Text> {
   proved require simulation.office_count() == offices.size
 
@@ -149,6 +166,15 @@ fn written(write: Write) -> Text {
   "a gap from {low} to {high}"
 }
 
+fn tally(differences: [Difference]) -> Text {
+  if differences.is_empty() { return "only gaps differ" }
+
+  missing = differences.count(difference => difference.kind is :missing)
+  outdated = differences.count(difference => difference.kind is :outdated)
+  retired = differences.count(difference => difference.kind is :retired)
+  "{missing} missing, {outdated} outdated, {retired} retired"
+}
+
 // A row of a table of votes has a name, the verdict on it, and then a cell for each office.
 fn name_row(poll: Poll, name: Name) -> List<Text> {
   proved require poll.speaks_for(name)
@@ -168,6 +194,11 @@ fn search_row(poll: Poll) -> List<Text> {
   }
 }
 
+fn difference_row(difference: Difference) -> List<Text> {
+  Difference { name, kind, held, current } = difference
+  [name, kind.name, vote_text(held), vote_text(current)]
+}
+
 inline fn cells(poll: Poll, describe: fn(Gap) -> Text) -> List<Text> {
   poll.replies.map(reply => if reply is some(gap) { describe(gap) } else { "-" })
 }
@@ -175,7 +206,10 @@ inline fn cells(poll: Poll, describe: fn(Gap) -> Text) -> List<Text> {
 fn vote_cell(gap: Gap, name: Name) -> Text {
   proved require gap.vote(name) is not none
 
-  vote = gap.vote(name) else never
+  vote_text(gap.vote(name) else never)
+}
+
+fn vote_text(vote: Vote) -> Text {
   if vote.wording is none { "gap v{vote.version}" } else { "entry v{vote.version}" }
 }
 

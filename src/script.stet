@@ -10,13 +10,18 @@ import ./network { Link }
 import ./reader { Query }
 import ./proofs/scripts { can_follow, later_lines_only_add, the_next_command_is_valid }
 
-pub type Command = change(Edit) | ask(Query) | set_link(OfficeId, Link) | show
+pub type Command =
+  | change(Edit)
+  | ask(Query)
+  | set_link(OfficeId, Link)
+  | show
+  | check(OfficeId?)  // With no office, it takes them all.
 
 pub data Step { text: Text, command: Command }
 pub data Script { offices: List<Text>, steps: List<Step> }
 
 pub spec fn Command.fits(self, office_count: Size) -> Bool {
-  if self is :set_link(office, _) { office < office_count }
+  if self is :set_link(office, _) | :check(some(office)) { office < office_count }
 }
 
 pub type Problem =
@@ -128,12 +133,12 @@ fn parse_command(verb: Str, operands: [Text], offices: [Text]) -> Command {
   }
 
   // The name comes first, since a no-break space in it can make a word seem to be missing.
-  takes_name = verb is "add" | "delete" | "lookup" or link_named(verb) is not none
+  takes_name = verb is "add" | "delete" | "lookup" | "compare" or link_named(verb) is not none
   if takes_name and operands.first() is some(name) { check_name(name) }
 
   if link_named(verb) is some(link) {
     [name] = operands else fail Problem.usage("{verb} OFFICE")
-    return :set_link(offices.find(name) else fail Problem.unknown_office(name), link)
+    return :set_link(office_named(name, offices), link)
   }
 
   match (verb, operands) {
@@ -145,8 +150,15 @@ fn parse_command(verb: Str, operands: [Text], offices: [Text]) -> Command {
     ("list", []) => :ask(:listing)
     ("show", []) => :show
     ("list" | "show", _) => fail Problem.usage(verb)
+    ("compare", []) => :check(none)
+    ("compare", [name]) => :check(office_named(name, offices))
+    ("compare", _) => fail Problem.usage("{verb} [OFFICE]")
     else => fail Problem.unknown_command(verb)
   }
+}
+
+fn office_named(name: Text, offices: [Text]) -> OfficeId {
+  offices.find(name) else fail Problem.unknown_office(name)
 }
 
 // Names are compared byte by byte, so one with a hidden difference would miss its clause.

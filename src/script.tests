@@ -13,6 +13,8 @@ test command_of {
   "delete >"                   => :change(:delete(">"))
   "list"                       => :ask(:listing)
   "show"                       => :show
+  "compare"                    => :check(none)
+  "compare paris"              => :check(1)
   "up london"                  => :set_link(0, :up)
   "down paris"                 => :set_link(1, :down)
   "slow tokyo"                 => :set_link(2, :slow)
@@ -41,6 +43,8 @@ test complaint {
   "down paris tokyo"             => "line 1: expected `down OFFICE`"
   "offices oslo\nup london"      => "line 2: there's no office called london"
   "down Paris"                   => "line 1: there's no office called Paris"
+  "compare paris tokyo"          => "line 1: expected `compare [OFFICE]`"
+  "compare berlin"               => "line 1: there's no office called berlin"
   "offices"                      => "line 1: expected `offices NAME...`"
   "add fee\u{a0}Pay."            => "line 1: a name can't contain U+00A0"
   "add notice 30\u{c}days\rlist" => break_complaint(1, "U+000C")
@@ -56,6 +60,8 @@ const naming_lines: List<Text> = [
   "add NAME x",
   "delete NAME",
   "lookup NAME",
+  "compare NAME",
+  "compare NAME paris",
   "up NAME",
   "down NAME",
   "slow NAME",

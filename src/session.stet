@@ -1,10 +1,13 @@
 // Plays a script on a new simulation, and writes the transcript.
 import printf
+import ./checkup { check_office }
 import ./editor { Job }
+import ./messages { OfficeId }
 import ./network { Faults }
 import ./report
 import ./script { Command, Script }
 import ./simulation { Simulation }
+import ./snapshot { Snapshot }
 import ./transcript { is_true_report, states_counts }
 
 pub fn play<E>(script: Script, faults: Faults, write: fn([u8]) fails E) {
@@ -77,7 +80,27 @@ fn run(edit simulation: Simulation, command: Command, offices: [Text]) -> List<T
     :set_link(office, link) => edit_status(simulation.set_link(office, link), simulation, offices)
     :ask(query) => report.of_reading(simulation.ask(query), offices)
     :show => report.of_offices(simulation, offices)
+    :check(chosen) => check_offices(edit simulation, chosen, offices)
   }
+}
+
+// One listing reads the library, however many offices are then compared with it.
+fn check_offices(edit simulation: Simulation, chosen: OfficeId?, offices: [Text]) -> List<Text> {
+  if simulation.cluster.editor.job is some(in_progress) { return [report.of_refusal(in_progress)] }
+
+  reading = simulation.ask(:listing)
+  if reading.answer is none { return report.of_reading(reading, offices) }
+
+  library = Snapshot.of_listing(reading.reader.decided, simulation.cluster.editor.completed)
+  var lines = List<Text>()
+  for office, name in offices {
+    if chosen is none or chosen == office {
+      checkup = check_office(edit simulation, office, library)
+      lines.append(report.of_checkup(checkup, name, library.version))
+    }
+  }
+
+  lines
 }
 
 // Describes the edit that has just completed, or else the one in progress, if there is either.

@@ -10,7 +10,15 @@ const link_words: List<Text> = ["up", "up", "down", "slow", "read-only"]
 
 type OfficeCount = Size where 1 <= it <= 7
 type Rate = Int where 0 <= it <= 60
-type Action = add(u8) | delete(u8) | lookup(u8) | list | set_link(office: u8, link: u8)
+
+type Action =
+  | add(u8)
+  | delete(u8)
+  | lookup(u8)
+  | list
+  | set_link(office: u8, link: u8)
+  | compare(u8?)
+
 type Actions = List<Action> where it.size <= 40
 
 fn pick(choices: [Text], number: u8) -> Text { choices[Int(number) % choices.size] }
@@ -19,16 +27,27 @@ fn words_of(line: Str) -> List<Text> { line.words().map(word => "{word}") }
 data Clause { version: Int = 0, wording: Text? = none }
 type Library = Map<Text, Clause>
 
+// The version of the names just above each of `names`, and of those at the start, under "".
+type Gaps = Map<Text, Int>
+
 // An edit in progress, and what it will make of the library.
-data Pending { title: Text, name: Text, is_deletion: Bool, write: Text, library: Library }
+data Pending {
+  title: Text,
+  name: Text,
+  is_deletion: Bool,
+  write: Text,
+  library: Library,
+  gaps: Gaps,
+}
 
 type Model {
   offices: List<Text>,
   links: Map<Text, Text>,
   library: Library = Map.of(names, name => (name, Clause {})),
+  gaps: Gaps = Map.of([""] + names, name => (name, 0)),
   edits: Int = 0,
   pending: Pending? = none,
-  directories: Map<Text, List<Text>> = Map(),  // The words of each office's line in `show`.
+  directories: Map<Text, List<Text>>,  // The words of each office's line in `show`.
 }
 
 fn Clause.cell(self) -> Text {
@@ -174,10 +193,16 @@ fn Model.check_edit(edit self, name: Text, wording: Text?, lines: [Text]) {
     }
   }
 
+  var gaps = @gaps
+  for other in [""] + names {
+    is_in_gap = (below else "") <= other and (above is not some(high) or other < high)
+    if is_deletion and is_in_gap { gaps[other] = @edits }
+  }
+
   title = "v{@edits} ({if is_deletion { "delete" } else { "add" }} {name})"
   gap = "a gap from {below else "the start"} to {above else "the end"}"
   write = if is_deletion { gap } else { "the entry" }
-  @pending = Pending { title, name, is_deletion, write, library }
+  @pending = Pending { title, name, is_deletion, write, library, gaps }
   named = @check_status(lines)
   if @pending is not none {
     expect named == if lines[0].contains("looking") { @readable() } else { @writable() }
@@ -215,6 +240,7 @@ fn Model.check_status(edit self, lines: [Text]) -> List<Text> {
   expect lines[0] == "{pending.title} is complete: {confirmed}"
   if pending.is_deletion { @check_search(pending.name, lines[1..]) } else { expect lines.size == 1 }
   @library = pending.library
+  @gaps = pending.gaps
   @pending = none
   named
 }
@@ -230,6 +256,55 @@ fn Model.check_search(self, name: Text, lines: [Text]) {
   expect was_absent or rows.has((name, "live"))
 }
 
+// What `show` would have for an office that had missed no edit.
+fn Model.full_directory(self) -> List<Text> {
+  var words: List<Text> = ["(v{@gaps[""]})"]
+  for name in live_names(@library) {
+    words.append(["{name}:v{@library[name].version}", "(v{@gaps[name]})"])
+  }
+
+  words
+}
+
+fn Model.differences(self, office: Text) -> List<List<Text>> {
+  var rows = List<List<Text>>()
+  for name in names {
+    (held, current) = (@shown(office, name), @library[name].cell())
+    kind = match (held.starts_with("entry"), current.starts_with("entry")) {
+      (false, true) => "missing"
+      (true, true) if held != current => "outdated"
+      (true, false) => "retired"
+      else => continue
+    }
+
+    rows.push([name, kind, held.replace(":", " "), current.replace(":", " ")])
+  }
+
+  rows
+}
+
+// The report on one office, without its padding.
+fn Model.checkup(self, office: Text) -> List<Text> {
+  if not @readable().has(office) { return ["{office} didn't reply"] }
+  if @directories[office] == @full_directory() { return ["{office} is up to date at v{@edits}"] }
+
+  rows = @differences(office)
+  if rows.is_empty() { return ["{office} is behind v{@edits}: only gaps differ"] }
+
+  kinds = ["missing", "outdated", "retired"]
+  counts = kinds.map(kind => "{rows.count(row => row[1] == kind)} {kind}").join(", ")
+  ["{office} is behind v{@edits}: {counts}", "{office} majority"] + rows.map(row => row.join(" "))
+}
+
+// The whole report of a command, going by what `show` had before it.
+fn Model.checkups(self, chosen: u8?) -> List<Text> {
+  if @pending is some(pending) { return ["refused: {pending.title} is still in progress"] }
+  if not @is_majority(@readable()) { return ["no answer: {@too_few(@readable())}"] }
+
+  taken: List<Text> = if chosen is some(number) { [pick(@offices, number)] } else { @offices }
+  taken.flat_map(office => @checkup(office))
+}
+
 fn transcript(text: Str, faults: Faults = Faults {}) -> Text {
   var bytes = List<u8>()
   play(script.parse(text), faults, piece => bytes.extend(piece))
@@ -243,6 +318,8 @@ fn line_for(action: Action, at: Int, offices: [Text]) -> Text {
     :lookup(name) => "lookup {pick(names, name)}"
     :list => "list"
     :set_link(office, link) => "{pick(link_words, link)} {pick(offices, office)}"
+    :compare(none) => "compare"
+    :compare(some(office)) => "compare {pick(offices, office)}"
   }
 }
 
@@ -257,7 +334,12 @@ fn check_script(office_count: Size, faults: Faults, actions: [Action]) {
   blocks = body.split_text("\n> ").map(block => block.lines().map(line => "{line}"))[1..]
   expect blocks.size == 2 * actions.size
 
-  var model = Model { offices, links: Map.of(offices, office => (office, "up")) }
+  var model = Model {
+    offices,
+    links: Map.of(offices, office => (office, "up")),
+    directories: Map.of(offices, office => (office, words_of("(v0)"))),
+  }
+
   for at, action in actions {
     (block, shown) = (blocks[2 * at], blocks[2 * at + 1])
     expect block[0] == line_for(action, at, offices) and shown[0] == "show"
@@ -265,6 +347,7 @@ fn check_script(office_count: Size, faults: Faults, actions: [Action]) {
       model.links[pick(offices, office)] = pick(link_words, link)
     }
 
+    before = copy model
     model.see_offices(shown[1..])
     match action {
       :add(name) => model.check_edit(pick(names, name), "Wording #{at}, in FULL.", block[1..])
@@ -272,6 +355,10 @@ fn check_script(office_count: Size, faults: Faults, actions: [Action]) {
       :lookup(name) => model.check_read(pick(names, name), block[1..])
       :list => model.check_read(none, block[1..])
       :set_link(_, _) => _ = model.check_status(block[1..])
+      :compare(chosen) => {
+        expect block[1..].map(line => words_of(line).join(" ")) == before.checkups(chosen)
+        expect model.directories == before.directories
+      }
     }
   }
 
@@ -294,9 +381,17 @@ test "a transcript agrees with a plain map, and with each office's own directory
 test "so does a long one, with any number of offices" {
   office_count = Size(each(1..=7))
   var rng = random.new(office_count), actions = List<Action>()
-  for _ in 0..300 {
+  for _ in 0..360 {
     (first, second) = (u8(rng.below(256)), u8(rng.below(256)))
-    kinds = [Action.add(first), :delete(first), :lookup(first), :list, :set_link(first, second)]
+    chosen: u8? = if second < 64 { none } else { first }
+    kinds = [
+      Action.add(first),
+      :delete(first),
+      :lookup(first),
+      :list,
+      :set_link(first, second),
+      :compare(chosen),
+    ]
     actions.push(kinds[rng.below(kinds.size)])
   }
 
