@@ -1,7 +1,8 @@
-// Runs the editor and several readers at once over a hostile network, and judges every answer by a
-// plain record of what the library held after each edit.
+// Runs the editor, several readers and repairs at once over a hostile network, and judges every
+// answer by a plain record of what the library held after each edit.
 import random
-import ./directory { Name }
+import ./directory { Name, Version }
+import ./snapshot { Snapshot }
 
 const names: List<Name> = ["a", "ab", "b", "c", "d"]
 
@@ -16,6 +17,7 @@ type Trial {
   completed: Size = 0,
   completed_at_start: Map<ReaderId, Size> = Map(),  // For each read that's still open.
   answers: Size = 0,
+  snapshots: List<Snapshot> = [],
 }
 
 fn Trial.new(office_count: Size, seed: Int) -> Trial {
@@ -45,6 +47,21 @@ fn Trial.begin_read(edit self) {
   @completed_at_start[@cluster.begin_read(query)] = @completed
 }
 
+// The library may have been read many edits ago.
+fn Trial.begin_repair(edit self) {
+  library = @rng.choice(@snapshots) else return
+  @cluster.begin_errand(@rng.below(@cluster.offices.size), :repair(library))
+}
+
+// Holds off new edits for as long as it takes to read the library.
+fn Trial.take_snapshot(edit self) {
+  is_down = List.filled(@cluster.offices.size, false)
+  while @is_editing() { @step(is_down) }
+  id = @cluster.begin_read(:listing)
+  @completed_at_start[id] = @completed
+  while @completed_at_start.has(id) { @step(is_down) }
+}
+
 // An answer has to be true of some library that the read overlapped.
 fn Trial.judge(edit self, id: ReaderId, query: Query, answer: Answer) {
   overlapped = @libraries[(@completed_at_start.swap_remove(id) else panic("answered twice"))..]
@@ -64,7 +81,12 @@ fn Trial.judge(edit self, id: ReaderId, query: Query, answer: Answer) {
   @answers += 1
 }
 
+fn Trial.versions_at(self, office: OfficeId) -> List<Version> {
+  names.map(name => @cluster.offices[office].directory.look_up(name).version)
+}
+
 fn Trial.deliver(edit self, message: Message) {
+  versions_before = @versions_at(message.office)
   @delivered.push(message)
   match @cluster.deliver(message) {
     :send(messages) => @in_flight.append(messages)
@@ -72,8 +94,16 @@ fn Trial.deliver(edit self, message: Message) {
       @completed += 1
       expect job.version == @completed
     }
-    :answered(id, answer, reader) => @judge(id, reader.query, answer)
+    :answered(id, answer, reader) => {
+      if reader.query is :listing and @completed_at_start.get(id) == @libraries.size - 1 {
+        @snapshots.push(Snapshot.of_listing(reader.decided, @completed))
+      }
+
+      @judge(id, reader.query, answer)
+    }
   }
+
+  for at, version in @versions_at(message.office) { expect version >= versions_before[at] }
 }
 
 fn Trial.take_any(edit self) -> Message { @in_flight.swap_remove(@rng.below(@in_flight.size)) }
@@ -100,6 +130,7 @@ fn Trial.run_with_faults(edit self, count: Size) {
       18..=19 => @in_flight.append(@cluster.send_requests())
       20..=24 => if not @in_flight.is_empty() { _ = @take_any() }
       25..=34 => if @rng.choice(@delivered) is some(stale) { @deliver(stale) }
+      35 => if @rng.chance(0.2) { @take_snapshot() } else { @begin_repair() }
       else => @step(is_down)
     }
   }

@@ -223,7 +223,7 @@ pub fn Editor.receive(edit self, version: Version, office: OfficeId, reply: Repl
       @completed = version
       :complete(finished)
     }
-    :contents(_) => :waiting
+    :contents(_) | :overtaken => :waiting
   }
 }
 

@@ -1,5 +1,6 @@
 // What the nodes say to each other. A client sends requests to offices, which only ever reply.
 import ./directory { Directory, Entry, Gap, Name, Place, Version, Vote }
+import ./snapshot { Snapshot }
 
 // Offices are numbered from 0.
 pub type OfficeId = Size
@@ -13,8 +14,8 @@ pub type Client = editor(Version) | reader(ReaderId) | errand(ErrandId)
 // An addition writes an entry, and a deletion writes a gap.
 pub type Write = entry(Entry) | gap(Gap)
 
-pub type Request = gap_at(Place) | store(Write) | contents
-pub type Reply = gap(Gap) | stored | contents(Directory)
+pub type Request = gap_at(Place) | store(Write) | contents | repair(Snapshot)
+pub type Reply = gap(Gap) | stored | contents(Directory) | overtaken
 pub type Body = request(Request) | reply(Reply)
 
 pub data Message { client: Client, office: OfficeId, body: Body }

@@ -100,7 +100,7 @@ pub fn Network.can_carry(self, message: Message) -> Bool {
   match @links[message.office] {
     :up => true
     :down | :slow => false
-    :read_only => message.body is not :request(:store(_))
+    :read_only => message.body is not :request(:store(_) | :repair(_))
   }
 }
 
@@ -125,7 +125,7 @@ pub fn Network.receive(edit self) -> Message? {
   // Nothing reaches or leaves an office that's down or slow, and no write reaches a read-only one.
   claim if result is some(message) {
     link = @links[message.office]
-    link is :up or (link is :read_only and message.body is not :request(:store(_)))
+    link is :up or (link is :read_only and message.body is not :request(:store(_) | :repair(_)))
   }
 
   claim @has_counted(result, old self)

@@ -23,6 +23,11 @@ pub spec fn Office.has_handled(self, request: Request, before: Office, reply: Re
       }
     :store(write) => @has_applied(write, before) and reply is :stored
     :contents => self == before and reply == :contents(@directory)
+    :repair(library) => if library.version < before.newest {
+      self == before and reply is :overtaken
+    } else {
+      @directory == library.directory and @newest == library.version and reply is :stored
+    }
   }
 }
 
@@ -57,5 +62,13 @@ pub fn Office.handle(edit self, request: Request) -> Reply? {
       :stored
     }
     :contents => :contents(@directory)
+    :repair(library) => {
+      // A late repair would undo the edits since, and a late edit would undo the repair.
+      if library.version < @newest { return :overtaken }
+
+      @directory = library.directory
+      @newest = library.version
+      :stored
+    }
   }
 }

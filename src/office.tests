@@ -1,4 +1,5 @@
 import ./directory { Entry, Gap }
+import ./snapshot { Snapshot }
 
 fn addition(version: Version) -> Request {
   :store(:entry(Entry { name: "m", wording: "x", version }))
@@ -31,5 +32,26 @@ test "a repeated write is acknowledged again, in case the first reply was lost" 
   var office = Office.new()
   _ = office.handle(addition(1))
   expect office.handle(addition(1)) == :stored
+  expect office.directory.entries.size == 1
+}
+
+fn empty_library(version: Version) -> Snapshot {
+  var directory = Directory.new()
+  directory.widen(empty_gap(version))
+  Snapshot { version, directory }
+}
+
+test "a repair may be repeated, and a late addition doesn't undo it" {
+  var office = Office.new()
+  _ = office.handle(addition(1))
+  for _ in 0..2 { expect office.handle(:repair(empty_library(3))) == :stored }
+  expect office.handle(addition(2)) is none
+  expect office.directory == empty_library(3).directory
+}
+
+test "a late repair doesn't undo an addition" {
+  var office = Office.new()
+  _ = office.handle(addition(3))
+  expect office.handle(:repair(empty_library(2))) == :overtaken
   expect office.directory.entries.size == 1
 }

@@ -7,6 +7,7 @@ import ./history { is_right }
 import ./messages { Message, OfficeId, ReaderId, Reply, Request }
 import ./network { Faults, Link, Network, can_read, can_write }
 import ./reader { Answer, Query, Reader }
+import ./snapshot { Snapshot }
 import ./proofs/progress { only_an_outage_stalls }
 
 pub type Simulation { pub readonly cluster: Cluster, pub readonly network: Network }
@@ -106,6 +107,11 @@ pub fn Simulation.ask(edit self, query: Query) -> Reading {
 pub fn Simulation.fetch(edit self, office: OfficeId) -> Directory? {
   :contents(directory) = try @run_errand(office, :contents) else never
   directory
+}
+
+// Has one office replace all that it holds. Returns true if it confirms that it has.
+pub fn Simulation.repair(edit self, office: OfficeId, library: Snapshot) -> Bool {
+  @run_errand(office, :repair(library)) == :stored
 }
 
 // An errand that gets no reply is dropped, so that a later command won't send it again.

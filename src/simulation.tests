@@ -153,3 +153,24 @@ test "a request that was held is answered later, but isn't sent again" {
   _ = simulation.set_link(0, :up)
   expect simulation.network.traffic.delivered == 2
 }
+
+test "only an office that's up confirms a repair, and one that's lost isn't sent again" (
+  faults: Faults,
+  link: Link,
+) {
+  var simulation = Simulation.new(3, faults)
+  _ = simulation.set_link(2, :down)
+  _ = simulation.make_edit(:add("m", "x"))
+  _ = simulation.set_link(2, link)
+  library = Snapshot { version: 1, directory: simulation.cluster.offices[0].directory }
+  expect simulation.repair(2, library) == (link is :up)
+
+  // A slow link has held the write, as it would any message, and it may yet be lost by chance.
+  before = simulation.network.traffic
+  _ = simulation.set_link(2, :up)
+  came_late = simulation.network.traffic.delivered > before.delivered
+  if link is not :slow { expect simulation.network.traffic == before }
+  if link is :slow and faults.loss == 0 { expect came_late }
+  expect simulation.fetch(2)
+    == if link is :up or came_late { library.directory } else { Directory.new() }
+}

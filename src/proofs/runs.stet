@@ -18,7 +18,7 @@ pub spec fn is_sound_message(past: Past, message: Message) -> Bool {
       and match message.body {
         :request(:gap_at(_)) => true
         :request(:store(write)) => write.version() == version and is_sound_write(past.edits, write)
-        :request(:contents) => false
+        :request(:contents | :repair(_)) => false
         :reply(reply) => is_sound_reply(past, version, message.office, reply)
       }
     :reader(id) => id < past.reads.size and match message.body {
