@@ -44,6 +44,7 @@ end: a CR on its own, U+000B, U+000C, U+0085, U+2028 or U+2029.
 | `list` | Asks a majority for the live names. |
 | `show` | Prints each office's own directory. |
 | `compare [OFFICE]` | Says how the office, or each office, differs from the majority. |
+| `repair [OFFICE]` | Does that, and then brings it up to date. |
 | `down OFFICE` | Loses the office's messages. |
 | `slow OFFICE` | Holds its messages back until its link changes. |
 | `read-only OFFICE` | Loses just the writes that are sent to it. |

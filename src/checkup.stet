@@ -1,13 +1,27 @@
-// Compares one office with the library.
+// Compares one office with the library, and repairs it if that's asked for.
 import ./comparison { Difference, compare }
 import ./messages { OfficeId }
 import ./simulation { Simulation }
 import ./snapshot { Snapshot }
 
-pub type Checkup = no_reply | up_to_date | behind(List<Difference>)
+pub type Goal = compare | repair
+pub type Repair = not_asked | confirmed | unconfirmed
 
-pub fn check_office(edit simulation: Simulation, office: OfficeId, library: Snapshot) -> Checkup {
+// The differences are from before any repair.
+pub type Checkup = no_reply | up_to_date | behind(List<Difference>, Repair)
+
+pub fn check_office(
+  edit simulation: Simulation,
+  office: OfficeId,
+  library: Snapshot,
+  goal: Goal,
+) -> Checkup {
   held = simulation.fetch(office) else return :no_reply
   :behind(differences) = compare(held, library.directory) else return :up_to_date
-  :behind(differences)
+  repair: Repair = match goal {
+    :compare => :not_asked
+    :repair => if simulation.repair(office, library) { :confirmed } else { :unconfirmed }
+  }
+
+  :behind(differences, repair)
 }

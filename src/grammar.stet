@@ -32,9 +32,9 @@ pub spec fn is_name(word: Str) -> Bool {
 spec fn has_valid_name(command: Command, offices: [Text]) -> Bool {
   match command {
     :change(:add(name, _)) | :change(:delete(name)) | :ask(:lookup(name)) => is_name(name)
-    :set_link(office, _) | :check(some(office)) =>
+    :set_link(office, _) | :check(_, some(office)) =>
       office < offices.size and is_name(offices[office])
-    :ask(:listing) | :show | :check(none) => true
+    :ask(:listing) | :show | :check(_, none) => true
   }
 }
 
@@ -56,7 +56,7 @@ pub spec fn spells(words: [[u8]], command: Command, offices: [Text]) -> Bool {
         :slow => words[0] == "slow"
         :read_only => words[0] == "read-only"
       }
-    :check(chosen) => words.size > 0 and words[0] == "compare" and match chosen {
+    :check(goal, chosen) => words.size > 0 and words[0] == goal.name and match chosen {
       some(office) => words.size == 2 and office < offices.size and words[1] == offices[office]
       none => words.size == 1
     }

@@ -17,6 +17,7 @@ import ./session
 //   list               ask a majority for the live names
 //   show               print each office's own directory
 //   compare [OFFICE]   say how an office, or each office, differs from the majority
+//   repair [OFFICE]    do that, and then bring it up to date
 //   down OFFICE        lose its messages
 //   slow OFFICE        hold its messages back
 //   read-only OFFICE   lose the writes that are sent to it

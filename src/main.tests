@@ -5,13 +5,16 @@ const retirement: [u8] = embed "../examples/retirement.txt"
 const retirement_output: [u8] = embed "../examples/retirement.out"
 const half_done: [u8] = embed "../examples/half-done.txt"
 const half_done_output: [u8] = embed "../examples/half-done.out"
+const repair: [u8] = embed "../examples/repair.txt"
+const repair_output: [u8] = embed "../examples/repair.out"
 
 fn with_tool(scene: fn()) {
   scenarios.run(main, autostart: false, files: [("script", "add m On m.\nlookup m\n")], scene)
 }
 
 test "the examples print their transcripts" with scenarios {
-  (input, output) = each((retirement, retirement_output), (half_done, half_done_output))
+  (input, output) =
+    each((retirement, retirement_output), (half_done, half_done_output), (repair, repair_output))
   with_tool(() => {
     expect run_command("", input: input.utf8_lossy())
       == CommandResult { stdout: output.utf8_lossy() }

@@ -82,10 +82,16 @@ pub fn of_checkup(checkup: Checkup, office: Text, version: Version) -> List<Text
   match checkup {
     :no_reply => ["{office} didn't reply"]
     :up_to_date => ["{office} is up to date at v{version}"]
-    :behind(differences) => {
+    :behind(differences, repair) => {
       var lines: List<Text> = ["{office} is behind v{version}: {tally(differences)}"]
       if not differences.is_empty() {
         lines.append(vote_table(differences.map(difference_row), [office, "majority"]))
+      }
+
+      match repair {
+        :not_asked => {}
+        :confirmed => lines.push("{office} is repaired to v{version}")
+        :unconfirmed => lines.push("{office} didn't confirm the repair")
       }
 
       lines

@@ -1,5 +1,6 @@
 // Reads a script, which has one command on each line.
 import unicode
+import ./checkup { Goal }
 import ./editor { Edit }
 import ./grammar {
   are_distinct, are_unbroken, commands_in, is_name, is_name_char, is_unbroken, spells,
@@ -15,13 +16,13 @@ pub type Command =
   | ask(Query)
   | set_link(OfficeId, Link)
   | show
-  | check(OfficeId?)  // With no office, it takes them all.
+  | check(Goal, OfficeId?)  // With no office, it takes them all.
 
 pub data Step { text: Text, command: Command }
 pub data Script { offices: List<Text>, steps: List<Step> }
 
 pub spec fn Command.fits(self, office_count: Size) -> Bool {
-  if self is :set_link(office, _) | :check(some(office)) { office < office_count }
+  if self is :set_link(office, _) | :check(_, some(office)) { office < office_count }
 }
 
 pub type Problem =
@@ -133,7 +134,8 @@ fn parse_command(verb: Str, operands: [Text], offices: [Text]) -> Command {
   }
 
   // The name comes first, since a no-break space in it can make a word seem to be missing.
-  takes_name = verb is "add" | "delete" | "lookup" | "compare" or link_named(verb) is not none
+  takes_name =
+    verb is "add" | "delete" | "lookup" | "compare" | "repair" or link_named(verb) is not none
   if takes_name and operands.first() is some(name) { check_name(name) }
 
   if link_named(verb) is some(link) {
@@ -150,9 +152,11 @@ fn parse_command(verb: Str, operands: [Text], offices: [Text]) -> Command {
     ("list", []) => :ask(:listing)
     ("show", []) => :show
     ("list" | "show", _) => fail Problem.usage(verb)
-    ("compare", []) => :check(none)
-    ("compare", [name]) => :check(office_named(name, offices))
-    ("compare", _) => fail Problem.usage("{verb} [OFFICE]")
+    ("compare", []) => :check(:compare, none)
+    ("compare", [name]) => :check(:compare, office_named(name, offices))
+    ("repair", []) => :check(:repair, none)
+    ("repair", [name]) => :check(:repair, office_named(name, offices))
+    ("compare" | "repair", _) => fail Problem.usage("{verb} [OFFICE]")
     else => fail Problem.unknown_command(verb)
   }
 }

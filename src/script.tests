@@ -13,8 +13,10 @@ test command_of {
   "delete >"                   => :change(:delete(">"))
   "list"                       => :ask(:listing)
   "show"                       => :show
-  "compare"                    => :check(none)
-  "compare paris"              => :check(1)
+  "compare"                    => :check(:compare, none)
+  "compare paris"              => :check(:compare, 1)
+  "repair"                     => :check(:repair, none)
+  "repair tokyo"               => :check(:repair, 2)
   "up london"                  => :set_link(0, :up)
   "down paris"                 => :set_link(1, :down)
   "slow tokyo"                 => :set_link(2, :slow)
@@ -62,6 +64,8 @@ const naming_lines: List<Text> = [
   "lookup NAME",
   "compare NAME",
   "compare NAME paris",
+  "repair NAME",
+  "repair NAME paris",
   "up NAME",
   "down NAME",
   "slow NAME",

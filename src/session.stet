@@ -1,6 +1,6 @@
 // Plays a script on a new simulation, and writes the transcript.
 import printf
-import ./checkup { check_office }
+import ./checkup { Goal, check_office }
 import ./editor { Job }
 import ./messages { OfficeId }
 import ./network { Faults }
@@ -80,12 +80,17 @@ fn run(edit simulation: Simulation, command: Command, offices: [Text]) -> List<T
     :set_link(office, link) => edit_status(simulation.set_link(office, link), simulation, offices)
     :ask(query) => report.of_reading(simulation.ask(query), offices)
     :show => report.of_offices(simulation, offices)
-    :check(chosen) => check_offices(edit simulation, chosen, offices)
+    :check(goal, chosen) => check_offices(edit simulation, goal, chosen, offices)
   }
 }
 
 // One listing reads the library, however many offices are then compared with it.
-fn check_offices(edit simulation: Simulation, chosen: OfficeId?, offices: [Text]) -> List<Text> {
+fn check_offices(
+  edit simulation: Simulation,
+  goal: Goal,
+  chosen: OfficeId?,
+  offices: [Text],
+) -> List<Text> {
   if simulation.cluster.editor.job is some(in_progress) { return [report.of_refusal(in_progress)] }
 
   reading = simulation.ask(:listing)
@@ -95,7 +100,7 @@ fn check_offices(edit simulation: Simulation, chosen: OfficeId?, offices: [Text]
   var lines = List<Text>()
   for office, name in offices {
     if chosen is none or chosen == office {
-      checkup = check_office(edit simulation, office, library)
+      checkup = check_office(edit simulation, office, library, goal)
       lines.append(report.of_checkup(checkup, name, library.version))
     }
   }

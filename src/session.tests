@@ -18,6 +18,7 @@ type Action =
   | list
   | set_link(office: u8, link: u8)
   | compare(u8?)
+  | repair(u8?)
 
 type Actions = List<Action> where it.size <= 40
 
@@ -283,11 +284,7 @@ fn Model.differences(self, office: Text) -> List<List<Text>> {
   rows
 }
 
-// The report on one office, without its padding.
-fn Model.checkup(self, office: Text) -> List<Text> {
-  if not @readable().has(office) { return ["{office} didn't reply"] }
-  if @directories[office] == @full_directory() { return ["{office} is up to date at v{@edits}"] }
-
+fn Model.how_behind(self, office: Text) -> List<Text> {
   rows = @differences(office)
   if rows.is_empty() { return ["{office} is behind v{@edits}: only gaps differ"] }
 
@@ -296,13 +293,25 @@ fn Model.checkup(self, office: Text) -> List<Text> {
   ["{office} is behind v{@edits}: {counts}", "{office} majority"] + rows.map(row => row.join(" "))
 }
 
-// The whole report of a command, going by what `show` had before it.
-fn Model.checkups(self, chosen: u8?) -> List<Text> {
+// The report on one office, without its padding.
+fn Model.checkup(edit self, office: Text, is_repair: Bool) -> List<Text> {
+  if not @readable().has(office) { return ["{office} didn't reply"] }
+  if @directories[office] == @full_directory() { return ["{office} is up to date at v{@edits}"] }
+
+  lines = @how_behind(office)
+  if not is_repair { return lines }
+  if not @writable().has(office) { return lines + ["{office} didn't confirm the repair"] }
+
+  @directories[office] = @full_directory()
+  lines + ["{office} is repaired to v{@edits}"]
+}
+
+fn Model.checkups(edit self, chosen: u8?, is_repair: Bool) -> List<Text> {
   if @pending is some(pending) { return ["refused: {pending.title} is still in progress"] }
   if not @is_majority(@readable()) { return ["no answer: {@too_few(@readable())}"] }
 
   taken: List<Text> = if chosen is some(number) { [pick(@offices, number)] } else { @offices }
-  taken.flat_map(office => @checkup(office))
+  taken.flat_map(office => @checkup(office, is_repair))
 }
 
 fn transcript(text: Str, faults: Faults = Faults {}) -> Text {
@@ -320,6 +329,8 @@ fn line_for(action: Action, at: Int, offices: [Text]) -> Text {
     :set_link(office, link) => "{pick(link_words, link)} {pick(offices, office)}"
     :compare(none) => "compare"
     :compare(some(office)) => "compare {pick(offices, office)}"
+    :repair(none) => "repair"
+    :repair(some(office)) => "repair {pick(offices, office)}"
   }
 }
 
@@ -347,7 +358,7 @@ fn check_script(office_count: Size, faults: Faults, actions: [Action]) {
       model.links[pick(offices, office)] = pick(link_words, link)
     }
 
-    before = copy model
+    var predicted = copy model
     model.see_offices(shown[1..])
     match action {
       :add(name) => model.check_edit(pick(names, name), "Wording #{at}, in FULL.", block[1..])
@@ -355,9 +366,10 @@ fn check_script(office_count: Size, faults: Faults, actions: [Action]) {
       :lookup(name) => model.check_read(pick(names, name), block[1..])
       :list => model.check_read(none, block[1..])
       :set_link(_, _) => _ = model.check_status(block[1..])
-      :compare(chosen) => {
-        expect block[1..].map(line => words_of(line).join(" ")) == before.checkups(chosen)
-        expect model.directories == before.directories
+      :compare(chosen) | :repair(chosen) => {
+        lines = predicted.checkups(chosen, is_repair: action is :repair(_))
+        expect block[1..].map(line => words_of(line).join(" ")) == lines
+        expect model.directories == predicted.directories
       }
     }
   }
@@ -381,7 +393,7 @@ test "a transcript agrees with a plain map, and with each office's own directory
 test "so does a long one, with any number of offices" {
   office_count = Size(each(1..=7))
   var rng = random.new(office_count), actions = List<Action>()
-  for _ in 0..360 {
+  for _ in 0..420 {
     (first, second) = (u8(rng.below(256)), u8(rng.below(256)))
     chosen: u8? = if second < 64 { none } else { first }
     kinds = [
@@ -391,6 +403,7 @@ test "so does a long one, with any number of offices" {
       :list,
       :set_link(first, second),
       :compare(chosen),
+      :repair(chosen),
     ]
     actions.push(kinds[rng.below(kinds.size)])
   }

@@ -42,7 +42,7 @@ pub spec fn is_true_report(
     } else {
       lines.is_empty()
     }
-    :show | :check(_) => none_completed
+    :show | :check(_, _) => none_completed
   }
 }
 
