@@ -164,6 +164,15 @@ test "an abandoned read ignores its replies" {
   expect trial.answers == 0
 }
 
+test "a repeated reply to an errand sends nothing more" {
+  var cluster = Cluster.new(1)
+  cluster.begin_errand(0, :contents)
+  request = cluster.send_requests()[0]
+  :send([reply]) = cluster.deliver(request) else panic("an office replies")
+  for _ in 0..2 { expect cluster.deliver(reply) is :send([]) }
+  expect cluster.send_requests().is_empty()
+}
+
 test "an errand ignores a late reply to an earlier one" {
   var cluster = Cluster.new(1)
   cluster.begin_errand(0, :contents)

@@ -182,3 +182,173 @@ test "names may be in any alphabet, and letters that look alike make different o
     expect run_command("", input: input) == CommandResult { stdout: output }
   })
 }
+
+// The script is the commands that the transcript echoes, after any line that names the offices.
+fn expect_transcript(output: Str, first_line: Str = "") {
+  commands = output.lines().filter_map(line => line.strip_prefix("> "))
+  with_tool(() => {
+    expect run_command("", input: "{first_line}\n{commands.join("\n")}")
+      == CommandResult { stdout: "{output}\n" }
+  })
+}
+
+test "offices are repaired in order, even when none of the majority has every edit" with scenarios {
+  output = """
+    > add fee Pay in full.
+    v1 (add fee) is complete: london and tokyo confirmed the entry
+    > add indemnity The client bears all losses.
+    v2 (add indemnity) is complete: london and paris confirmed the entry
+    > down tokyo
+    > delete indemnity
+    v3 (delete indemnity) is complete: london and paris confirmed a gap from fee to the end
+    the votes before it wrote:
+                       london    paris     tokyo
+      fee        live  entry v1  entry v1  -
+      indemnity  live  entry v2  entry v2  -
+      (end)            gap v0    gap v0    -
+    > up tokyo
+    > down paris
+    > add notice Either side may give notice.
+    v4 (add notice) is complete: london and tokyo confirmed the entry
+    > up paris
+    > down london
+    > repair
+    london didn't reply
+    paris is behind v4: 1 missing, 0 outdated, 0 retired
+                       paris   majority
+      notice  missing  gap v3  entry v4
+    paris is repaired to v4
+    tokyo is behind v4: 0 missing, 0 outdated, 1 retired
+                          tokyo     majority
+      indemnity  retired  entry v2  gap v3
+    tokyo is repaired to v4
+    > add venue The courts of England.
+    v5 (add venue) is complete: paris and tokyo confirmed the entry
+    > show
+      london  down  (v0) fee:v1 (v3) notice:v4 (v3)
+      paris   up    (v0) fee:v1 (v3) notice:v4 (v3) venue:v5 (v3)
+      tokyo   up    (v0) fee:v1 (v3) notice:v4 (v3) venue:v5 (v3)
+
+    messages: 60 delivered, 0 repeated, 11 lost, 0 still held
+    """
+  expect_transcript(output)
+}
+
+test "an office may be behind in its gaps alone" with scenarios {
+  output = """
+    > down tokyo
+    > add fee Pay in full.
+    v1 (add fee) is complete: london and paris confirmed the entry
+    > delete fee
+    v2 (delete fee) is complete: london and paris confirmed a gap from the start to the end
+    the votes before it wrote:
+                     london    paris     tokyo
+      (start)        gap v0    gap v0    -
+      fee      live  entry v1  entry v1  -
+      (end)          gap v0    gap v0    -
+    > up tokyo
+    > compare
+    london is up to date at v2
+    paris is up to date at v2
+    tokyo is behind v2: only gaps differ
+    > show
+      london  up  (v2)
+      paris   up  (v2)
+      tokyo   up  (v0)
+    > repair tokyo
+    tokyo is behind v2: only gaps differ
+    tokyo is repaired to v2
+    > show
+      london  up  (v2)
+      paris   up  (v2)
+      tokyo   up  (v2)
+
+    messages: 42 delivered, 0 repeated, 5 lost, 0 still held
+    """
+  expect_transcript(output)
+}
+
+test "an office that can't be repaired doesn't stop the others, and isn't repaired later"
+    with scenarios {
+  output = """
+    > add fee Pay in full.
+    v1 (add fee) is complete: oslo, lima and cairo confirmed the entry
+    > down lima
+    > down bern
+    > add fee Pay in full.
+    v2 (add fee) is complete: rome, oslo and cairo confirmed the entry
+    > add Zone Europe only.
+    v3 (add Zone) is complete: rome, oslo and cairo confirmed the entry
+    > read-only lima
+    > down cairo
+    > slow bern
+    > repair
+    rome is up to date at v3
+    oslo is up to date at v3
+    lima is behind v3: 1 missing, 1 outdated, 0 retired
+                      lima      majority
+      Zone  missing   gap v0    entry v3
+      fee   outdated  entry v1  entry v2
+    lima didn't confirm the repair
+    cairo didn't reply
+    bern didn't reply
+    > up lima
+    > up bern
+    > show
+      rome   up    (v0) Zone:v3 (v0) fee:v2 (v0)
+      oslo   up    (v0) Zone:v3 (v0) fee:v2 (v0)
+      lima   up    (v0) fee:v1 (v0)
+      cairo  down  (v0) Zone:v3 (v0) fee:v2 (v0)
+      bern   up    (v0) fee:v1 (v0)
+
+    messages: 54 delivered, 0 repeated, 9 lost, 0 still held
+    """
+  expect_transcript(output, first_line: "offices rome oslo lima cairo bern")
+}
+
+test "nothing is compared without a majority, or while an edit is in progress" with scenarios {
+  output = """
+    > down tokyo
+    > add fee Pay in full.
+    v1 (add fee) is complete: london and paris confirmed the entry
+    > down paris
+    > repair london
+    no answer: london replied, which isn't a majority of 3
+    > add notice Either side may give notice.
+    v2 (add notice) is in progress: london confirmed the entry
+    > compare london
+    refused: v2 (add notice) is still in progress
+    > repair
+    refused: v2 (add notice) is still in progress
+    > up tokyo
+    v2 (add notice) is complete: london and tokyo confirmed the entry
+    > compare tokyo
+    tokyo is behind v2: 1 missing, 0 outdated, 0 retired
+                    tokyo   majority
+      fee  missing  gap v0  entry v1
+
+    messages: 24 delivered, 0 repeated, 9 lost, 0 still held
+    """
+  expect_transcript(output)
+}
+
+test "a slow office's request is held with those of the listings" with scenarios {
+  output = """
+    > slow tokyo
+    > repair london
+    london is up to date at v0
+    > compare tokyo
+    tokyo didn't reply
+
+    messages: 10 delivered, 0 repeated, 0 lost, 3 still held
+    """
+  expect_transcript(output)
+}
+
+test "a repair takes one known office, or none" with scenarios {
+  expect_refusal("add fee Pay in full.\nrepair berlin\n", "line 2: there's no office called berlin")
+  expect_refusal(
+    "compare london\nrepair\nrepair paris tokyo\n",
+    "line 3: expected `repair [OFFICE]`",
+  )
+}

@@ -447,6 +447,37 @@ test "the summary counts every request and reply of the run" (
     == "messages: {2 * arrived} delivered, 0 repeated, {lost} lost, {held} still held"
 }
 
+// The delivered, repeated, lost and held messages.
+fn counts_after(text: Str, faults: Faults) -> List<Int> {
+  last = copy transcript(text, faults).lines().last() else panic("there's a summary")
+  last.words().filter_map(word => word.to_int())
+}
+
+// London and Paris are up to date, and Tokyo missed the one clause, so a listing takes two polls.
+test "a comparison or a repair sends a listing's messages, and each of its own just once" (
+  seed: Int,
+  link: Link,
+  goal: Goal,
+  takes_all: Bool,
+) {
+  start = "down tokyo\nadd m x\n{link.name.replace("_", "-")} tokyo\n"
+  var counts = counts_after("{start}list", Faults { seed })
+  if takes_all { counts[0] += 4 }
+  writes = Int(goal is :repair)
+  match link {
+    :up => counts[0] += 2 + 2 * writes
+    :down => counts[2] += 1
+    :slow => counts[3] += 1
+    :read_only => {
+      counts[0] += 2
+      counts[2] += writes
+    }
+  }
+
+  command = if takes_all { "{goal.name}" } else { "{goal.name} tokyo" }
+  expect counts_after(start + command, Faults { seed }) == counts
+}
+
 test "names that differ by case are different clauses" {
   output = transcript("add Fee A\nadd fee b\ndelete Fee\nlookup Fee\nlookup fee\nlist")
   expect output.contains("\n> lookup Fee\nFee is absent at v3\n")

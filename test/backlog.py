@@ -20,5 +20,5 @@ def check(commands):
 for link in ["down", "slow", "read-only"]:
     check(f"{link} paris\nup paris\n")
 
-for command in ["slow tokyo", "add z x", "delete a", "lookup m", "list", "show"]:
+for command in ["slow tokyo", "add z x", "delete a", "lookup m", "list", "show", "repair"]:
     check(f"{command}\n")
