@@ -1,5 +1,6 @@
 // Compares one office with the library, and repairs it if that's asked for.
 import ./comparison { Difference, compare }
+import ./history { is_up_to_date }
 import ./messages { OfficeId }
 import ./simulation { Simulation }
 import ./snapshot { Snapshot }
@@ -16,6 +17,10 @@ pub fn check_office(
   library: Snapshot,
   goal: Goal,
 ) -> Checkup {
+  proved require office < simulation.office_count(), library.version == simulation.edits().size
+  proved require is_up_to_date(simulation.edits(), library.directory), simulation.is_idle()
+  claim simulation.has_touched_only(office, old simulation)
+
   held = simulation.fetch(office) else return :no_reply
   :behind(differences) = compare(held, library.directory) else return :up_to_date
   repair: Repair = match goal {

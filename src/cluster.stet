@@ -13,8 +13,10 @@ import ./proofs/backlog { reader_backlog, stage_backlog }
 import ./proofs/edits { is_sound_editor, is_sound_reply }
 import ./proofs/offices { is_sound_office }
 import ./proofs/runs {
-  a_request_is_handled_soundly, is_open_read, is_sound_message, the_rest_stays_sound,
+  a_request_is_handled_soundly, is_open_read, is_sound_errand, is_sound_message,
+  the_rest_stays_sound,
 }
+import ./proofs/snapshots { is_whole_walk }
 import ./proofs/votes { Past, Read }
 
 pub type Cluster {
@@ -32,6 +34,9 @@ pub type Cluster {
   claim every id, office in @offices { is_sound_office(@past, id, office) }
   claim every id, reader in @readers { is_open_read(@past, id, reader) }
   claim every _, reader in @readers { not reader.poll.has_majority() }
+  claim if @errand is some(errand) {
+    errand.office < @offices.size and is_sound_errand(@past, errand.request)
+  }
   claim every message in @sent { is_sound_message(@past, message) }
 
 // What delivering a message led to.
@@ -44,6 +49,7 @@ pub spec fn is_right_answer(past: Past, id: ReaderId, reader: Reader, answer: An
     and past.reads.get(id) is some(begun)
     and reader.query == begun.query
     and is_right(past.edits, begun.completed, begun.query, answer)
+    and (begun.query is :lookup(_) or is_whole_walk(past.edits, begun.completed, reader.decided))
 }
 
 // A majority of all the offices has just confirmed the latest edit.
@@ -127,12 +133,42 @@ pub spec fn Cluster.backlog(self, client: Client) -> Int {
   }
 }
 
-// A reader's messages never reach the editor, and only lead to more for the same reader.
-spec fn Cluster.keeps_to(self, client: Client, before: Cluster, outcome: Outcome) -> Bool {
-  if client is :reader(_) {
+// Another client's messages never reach the editor, and only lead to more for the same client.
+pub spec fn Cluster.keeps_to(self, client: Client, before: Cluster, outcome: Outcome) -> Bool {
+  if client is not :editor(_) {
     @editor == before.editor
       and if outcome is :send(messages) {
         every message in messages { message.client == client }
+      }
+  }
+}
+
+// A request changes just its own office, which sends nothing but its reply. A reply changes no
+// office, and at most answers the errand.
+pub spec fn Cluster.has_handed_over(
+  self,
+  message: Message,
+  before: Cluster,
+  outcome: Outcome,
+) -> Bool {
+  opaque
+  match message.body {
+    :request(request) => @errand == before.errand
+      and before.offices.get(message.office) is some(was)
+      and @offices.get(message.office) is some(office)
+      and @offices == before.offices.with_item_at(message.office, office)
+      and if request is not :store(_) {
+        outcome is :send([sent])
+          and sent.office == message.office
+          and sent.body is :reply(reply)
+          and office.has_handled(request, was, reply)
+      }
+    :reply(reply) => @offices == before.offices
+      and if message.client is :errand(_) {
+        is_answered = before.errand is some(errand) and @errand == Errand { ..errand, reply }
+        outcome is :send([]) and (is_answered or @errand == before.errand)
+      } else {
+        @errand == before.errand
       }
   }
 }
@@ -197,6 +233,8 @@ pub fn Cluster.abandon_read(edit self, id: ReaderId) -> Reader? {
 
 // It takes the place of any errand that's still open.
 pub fn Cluster.begin_errand(edit self, office: OfficeId, take request: Request) {
+  proved require office < @offices.size, is_sound_errand(@past, request)
+
   @errand = Errand { id: @next_errand, office, request }
   @next_errand = one_more(@next_errand)
 }
@@ -216,7 +254,8 @@ pub fn Cluster.send_requests(edit self) -> List<Message> {
   for id, reader in @readers {
     invariant every message in requests { is_sound_message(@past, message) }
     invariant every message: Message {
-      is_done = not (message.client is :reader(other) and _rest.has(other))
+      is_done = message.client is not :errand(_)
+        and not (message.client is :reader(other) and _rest.has(other))
       requests.has(message) == (is_done and message.body is :request(_) and @awaits(message))
     }
 
@@ -232,6 +271,10 @@ pub fn Cluster.deliver(edit self, message: Message) -> Outcome {
   proved require @sent.has(message)
   claim @continues(old self), @stands_behind(result), @drops_nothing(old self, result)
   claim @advances(old self, message, result), @keeps_to(message.client, old self, result)
+  claim @has_handed_over(message, old self, result)
+
+  // No message, however late, lowers any office's version of a name.
+  claim every id, office in @offices { office.is_no_older_than((old @offices)[id]) }
 
   match message.body {
     :request(request) => @deliver_to_office(message, request)
@@ -259,6 +302,8 @@ fn Cluster.deliver_to_office(edit self, message: Message, request: Request) -> O
   proved require is_sound_message(@past, message), message.body == :request(request)
   claim @continues(old self), @stands_behind(result), @drops_nothing(old self, result)
   claim @advances(old self, message, result), @keeps_to(message.client, old self, result)
+  claim every id, office in @offices { office.is_no_older_than((old @offices)[id]) }
+  claim @has_handed_over(message, old self, result)
 
   id = message.office
   reply = @offices[id].handle(request) else return :send([])

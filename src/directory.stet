@@ -69,6 +69,12 @@ pub spec fn Directory.vote(self, name: Name) -> Vote {
   Vote { version: @gap_versions[at], wording: none }
 }
 
+pub spec fn Directory.is_in_last_gap(self, name: Name) -> Bool {
+  every other: Name {
+    if name <= other { @vote(other).wording is none }
+  }
+}
+
 pub fn Directory.new() -> Directory {
   claim every name: Name { result.vote(name) == Vote { version: 0, wording: none } }
 
@@ -127,6 +133,20 @@ pub fn Directory.widen(edit self, gap: Gap) {
   if gap.below is some(entry) { @store(entry) }
   if gap.above is some(entry) { @store(entry) }
   @clear(gap)
+}
+
+pub fn Directory.set_last_gap(edit self, version: Version) {
+  claim every name: Name {
+    @vote(name)
+      == if (old self).is_in_last_gap(name) {
+        Vote { version, wording: none }
+      } else {
+        (old self).vote(name)
+      }
+  }
+
+  prove if @entries.last() is some(last) { @vote(last.name) == last.vote() }
+  @gap_versions[@entries.size] = version
 }
 
 fn Directory.clear(edit self, gap: Gap) {

@@ -7,6 +7,7 @@ import ./proofs/progress { a_busy_client_has_someone_to_ask, is_most }
 // answers a client from then on, that client's edit, lookup or listing finishes.
 pub fn finish(edit cluster: Cluster, client: Client, is_reachable: [Bool]) {
   proved require is_reachable.size == cluster.offices.size, is_most(is_reachable)
+  proved require client is :editor(_) | :reader(_)
   claim terminates
   claim never panics
   claim not cluster.is_busy(client)

@@ -1,6 +1,6 @@
 // What a right answer is, in terms of nothing but the list of edits that the editor has begun. Only
 // claims use this, and it knows nothing of offices, messages or majorities.
-import ./directory { Name, Vote }
+import ./directory { Directory, Name, Vote }
 import ./editor { Edit }
 import ./reader { Answer, Query }
 
@@ -43,6 +43,11 @@ pub spec fn version_in(edits: [Edit], name: Name) -> Int {
 
 pub spec fn is_vote_in(edits: [Edit], name: Name, vote: Vote) -> Bool {
   vote.wording == wording_in(edits, name) and vote.version == version_in(edits, name)
+}
+
+// The directory is that of an office which missed none of these edits.
+pub spec fn is_up_to_date(edits: [Edit], directory: Directory) -> Bool {
+  every name: Name { is_vote_in(edits, name, directory.vote(name)) }
 }
 
 // In the next three, the first `completed` edits were complete when a read began. Any others

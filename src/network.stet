@@ -39,6 +39,11 @@ pub spec fn can_read(links: [Link]) -> Bool {
 
 pub spec fn can_write(links: [Link]) -> Bool { 2 * links.count(link => link is :up) > links.size }
 
+pub spec fn gets_through(links: [Link], message: Message) -> Bool {
+  link = links.get(message.office)
+  link == :up or (link == :read_only and message.body is not :request(:store(_) | :repair(_)))
+}
+
 // The claims below say that the network never makes up a message.
 pub spec fn Network.carries(self, message: Message) -> Bool {
   @moving.has(message) or (@held.get(message.office) is some(messages) and messages.has(message))
@@ -96,6 +101,7 @@ pub fn Network.set_link(edit self, office: OfficeId, link: Link) {
 // True if the message would get through now, given enough tries.
 pub fn Network.can_carry(self, message: Message) -> Bool {
   proved require message.office < @links.size
+  claim result == gets_through(@links, message)
 
   match @links[message.office] {
     :up => true
@@ -123,10 +129,7 @@ pub fn Network.receive(edit self) -> Message? {
   claim if result is none { @moving.is_empty() }
 
   // Nothing reaches or leaves an office that's down or slow, and no write reaches a read-only one.
-  claim if result is some(message) {
-    link = @links[message.office]
-    link is :up or (link is :read_only and message.body is not :request(:store(_) | :repair(_)))
-  }
+  claim if result is some(message) { gets_through(@links, message) }
 
   claim @has_counted(result, old self)
 

@@ -13,6 +13,12 @@ pub spec fn Office.has_applied(self, write: Write, before: Office) -> Bool {
   }
 }
 
+pub spec fn Office.is_no_older_than(self, before: Office) -> Bool {
+  every name: Name {
+    @directory.vote(name).version >= before.directory.vote(name).version
+  }
+}
+
 pub spec fn Office.has_handled(self, request: Request, before: Office, reply: Reply) -> Bool {
   match request {
     :gap_at(place) => self == before
@@ -22,13 +28,15 @@ pub spec fn Office.has_handled(self, request: Request, before: Office, reply: Re
         if gap.vote(name) is some(vote) { vote == @directory.vote(name) }
       }
     :store(write) => @has_applied(write, before) and reply is :stored
-    :contents => self == before and reply == :contents(@directory)
-    :repair(library) => if library.version < before.newest {
-      self == before and reply is :overtaken
-    } else {
-      @directory == library.directory and @newest == library.version and reply is :stored
-    }
+    :contents | :repair(_) => @has_served(request, before, reply)
   }
+}
+
+// The same, for the requests that errands make.
+pub spec fn Office.has_served(self, request: Request, before: Office, reply: Reply) -> Bool {
+  :repair(library) = request else return self == before and reply == :contents(@directory)
+  if library.version < before.newest { return self == before and reply is :overtaken }
+  @directory == library.directory and @newest == library.version and reply is :stored
 }
 
 pub fn Office.new() -> Office { Office {} }

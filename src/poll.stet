@@ -83,6 +83,10 @@ pub fn Poll.winner(self, name: Name) -> Vote {
 
 // The winning version of any name that's inside every reply's gap.
 pub fn Poll.newest_gap(self) -> Version {
+  claim every name: Name {
+    if @is_in_every_gap(name) { @is_winner(name, Vote { version: result, wording: none }) }
+  }
+
   var newest: Version = 0
   for reply in @replies {
     if reply is some(gap) { newest = max(newest, gap.version) }

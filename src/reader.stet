@@ -4,6 +4,7 @@ import ./messages { Client, Message, OfficeId }
 import ./poll { Poll }
 import ./proofs/backlog { a_search_gets_nearer, reader_backlog }
 import ./proofs/readers { a_listing_moves_on, is_sound_reader, is_sound_step }
+import ./proofs/snapshots { a_walk_moves_on }
 import ./proofs/votes { Past }
 
 pub type Query = lookup(Name) | listing
@@ -17,6 +18,7 @@ pub type Reader {
   pub readonly decided: List<Poll> = [],  // Kept to show the versions behind the answer.
 }
   claim if @query is :lookup(name) { @poll.place == :before(name) }
+  claim if @query is :listing { @poll.side is :above and @poll.place is :start | :after(_) }
 
 // What a reply led to. After `next_poll` there are new requests to send.
 pub type Progress = waiting | next_poll | answered(Answer)
@@ -57,6 +59,7 @@ pub fn Reader.receive(edit self, office: OfficeId, gap: Gap) -> Progress {
 
   finding = @poll.nearest()
   proof a_listing_moves_on(@poll, @live_names, finding)
+  proof a_walk_moves_on(old @decided, @poll, finding)
   proof a_search_gets_nearer(@poll, finding)
   match finding {
     :live(entry) => {

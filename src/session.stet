@@ -64,10 +64,9 @@ pub fn play<E>(script: Script, faults: Faults, write: fn([u8]) fails E) {
 
 fn run(edit simulation: Simulation, command: Command, offices: [Text]) -> List<Text> {
   proved require simulation.office_count() == offices.size, command.fits(offices.size)
-  proved require simulation.is_editor_at_rest()
+  proved require simulation.is_idle()
   claim is_true_report(result, command, offices, old simulation, simulation)
-  claim simulation.is_editor_at_rest()
-  claim if (old simulation).is_quiet() { simulation.is_quiet() }
+  claim simulation.is_idle()
 
   match command {
     :change(change) => {
@@ -91,6 +90,10 @@ fn check_offices(
   chosen: OfficeId?,
   offices: [Text],
 ) -> List<Text> {
+  proved require simulation.office_count() == offices.size, simulation.is_idle()
+  claim is_true_report(result, :check(goal, chosen), offices, old simulation, simulation)
+  claim simulation.is_idle()
+
   if simulation.cluster.editor.job is some(in_progress) { return [report.of_refusal(in_progress)] }
 
   reading = simulation.ask(:listing)
@@ -99,6 +102,10 @@ fn check_offices(
   library = Snapshot.of_listing(reading.reader.decided, simulation.cluster.editor.completed)
   var lines = List<Text>()
   for office, name in offices {
+    invariant simulation.is_idle(), simulation.edits() == (old simulation).edits()
+    invariant simulation.cluster.editor == old simulation.cluster.editor
+    invariant simulation.network.links == old simulation.network.links
+
     if chosen is none or chosen == office {
       checkup = check_office(edit simulation, office, library, goal)
       lines.append(report.of_checkup(checkup, name, library.version))

@@ -3,12 +3,15 @@
 import ./cluster { Cluster, is_right_answer }
 import ./directory { Directory }
 import ./editor { Edit, Job }
-import ./history { is_right }
+import ./history { is_right, is_up_to_date }
 import ./messages { Message, OfficeId, ReaderId, Reply, Request }
-import ./network { Faults, Link, Network, can_read, can_write }
+import ./network { Faults, Link, Network, can_read, can_write, gets_through }
 import ./reader { Answer, Query, Reader }
 import ./snapshot { Snapshot }
+import ./proofs/errands { a_delivery_keeps_to_the_errand, has_only_served, is_on_errand }
 import ./proofs/progress { only_an_outage_stalls }
+import ./proofs/runs { is_sound_errand }
+import ./proofs/snapshots { is_whole_walk }
 
 pub type Simulation { pub readonly cluster: Cluster, pub readonly network: Network }
   claim every message: Message { not @network.carries(message) or @cluster.sent.has(message) }
@@ -18,6 +21,10 @@ pub type Simulation { pub readonly cluster: Cluster, pub readonly network: Netwo
   claim every method { @office_count() == (old self).office_count() }
   claim every method {
     if (old self).is_quiet() { @is_quiet() }
+  }
+  // No errand is left open, to be tried again by a later command.
+  claim every method {
+    if old @cluster.errand is none { @cluster.errand is none }
   }
 
 // A read has no answer if it couldn't reach a majority.
@@ -46,10 +53,15 @@ pub spec fn Simulation.is_editor_at_rest(self) -> Bool {
   }
 }
 
+// How each command leaves it.
+pub spec fn Simulation.is_idle(self) -> Bool {
+  @is_quiet() and @is_editor_at_rest() and @cluster.errand is none
+}
+
 pub fn Simulation.new(office_count: Size, faults: Faults) -> Simulation {
   claim result.edits().is_empty(), result.office_count() == office_count
   claim every link in result.network.links { link is :up }
-  claim result.is_editor_at_rest(), result.is_quiet()
+  claim result.is_idle()
 
   Simulation { cluster: Cluster.new(office_count), network: Network.new(office_count, faults) }
 }
@@ -97,25 +109,69 @@ pub fn Simulation.ask(edit self, query: Query) -> Reading {
     result.reader.poll.has_majority() and is_right(@edits(), (old self).completed(), query, answer)
   }
 
+  claim if query is :listing and result.answer is not none {
+    is_whole_walk(@edits(), (old self).completed(), result.reader.decided)
+  }
+
+  claim if (old self).is_idle() { @cluster.offices == old @cluster.offices }
+
   id = @cluster.begin_read(query)
   if @settle().readings.get(id) is some(reading) { return reading }
   reader = @cluster.abandon_read(id) else never
   Reading { reader, answer: none }
 }
 
+// It's idle again, with the same edits and links, and every other office is as it was.
+pub spec fn Simulation.has_touched_only(self, office: OfficeId, before: Simulation) -> Bool {
+  @is_idle()
+    and @edits() == before.edits()
+    and @cluster.editor == before.cluster.editor
+    and @network.links == before.network.links
+    and every id, other in @cluster.offices {
+      id == office or before.cluster.offices.get(id) == other
+    }
+}
+
 // Asks one office what it holds. Returns none if it doesn't reply.
 pub fn Simulation.fetch(edit self, office: OfficeId) -> Directory? {
+  proved require office < @office_count(), @is_idle()
+  claim @has_touched_only(office, old self),
+    @cluster.offices[office] == (old @cluster.offices)[office]
+  claim result
+    == if @network.links[office] is :up | :read_only {
+      @cluster.offices[office].directory
+    } else {
+      none
+    }
+
   :contents(directory) = try @run_errand(office, :contents) else never
   directory
 }
 
 // Has one office replace all that it holds. Returns true if it confirms that it has.
 pub fn Simulation.repair(edit self, office: OfficeId, library: Snapshot) -> Bool {
+  proved require office < @office_count(), @is_idle()
+  proved require library.version == @edits().size, is_up_to_date(@edits(), library.directory)
+  claim @has_touched_only(office, old self), result == (@network.links[office] is :up)
+  claim @cluster.offices[office].directory
+    == if result { library.directory } else { (old @cluster.offices)[office].directory }
+
   @run_errand(office, :repair(library)) == :stored
 }
 
 // An errand that gets no reply is dropped, so that a later command won't send it again.
 fn Simulation.run_errand(edit self, office: OfficeId, take request: Request) -> Reply? {
+  proved require office < @office_count(), @is_idle(), is_sound_errand(@cluster.past, request)
+  claim @has_touched_only(office, old self)
+  claim (result is not none)
+    == (@network.links[office] is :up
+      or (@network.links[office] is :read_only and old request is :contents))
+  claim if result is some(reply) {
+    @cluster.offices[office].has_served(old request, (old @cluster.offices)[office], reply)
+  } else {
+    @cluster.offices[office] == (old @cluster.offices)[office]
+  }
+
   @cluster.begin_errand(office, request)
   _ = @settle()
   @cluster.end_errand()
@@ -146,6 +202,14 @@ fn Simulation.settle(edit self) -> Finished {
   claim @is_editor_at_rest(), @is_quiet()
   claim if (old self).is_editor_at_rest() { @cluster.editor == old @cluster.editor }
 
+  // While the editor rests, only an errand changes an office. It's answered if it can get through.
+  spec is_calm =
+    (old self).is_quiet() and (old self).is_editor_at_rest() and old @cluster.errand?.reply is none
+  claim if is_calm { has_only_served(old @cluster, @cluster, @network.links) }
+  claim if @cluster.errand is some(errand) and gets_through(@network.links, errand.message()) {
+    errand.reply is not none
+  }
+
   var finished = Finished {}
   @network.send(@cluster.send_requests())
   loop {
@@ -154,8 +218,23 @@ fn Simulation.settle(edit self) -> Finished {
       @is_editor_at_rest() and @cluster.editor == old @cluster.editor
     }
 
+    invariant if is_calm { is_on_errand(old @cluster, @cluster, @network) }
+
     if @network.receive() is some(message) {
-      match @cluster.deliver(message) {
+      spec before = @cluster
+      outcome = @cluster.deliver(message)
+      proof if is_calm {
+        a_delivery_keeps_to_the_errand(
+          old @cluster,
+          @network.links,
+          before,
+          message,
+          @cluster,
+          outcome,
+        )
+      }
+
+      match take outcome {
         :send(messages) => @network.send(messages)
         :edited(job) => finished.job = job
         :answered(id, answer, reader) => finished.readings[id] = Reading { reader, answer }

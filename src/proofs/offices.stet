@@ -2,9 +2,10 @@
 // writes only in order.
 import ../directory { Name, Version }
 import ../editor { Edit }
-import ../history { stamps, wording_in }
+import ../history { is_up_to_date, stamps, wording_in }
 import ../messages { OfficeId, Write }
 import ../office { Office }
+import ../snapshot { Snapshot }
 import ./votes { Past, is_current, is_true }
 
 // The write speaks for every name that its edit stamps. All that it says is true of the library
@@ -50,6 +51,26 @@ pub spec fn is_sound_office(past: Past, id: OfficeId, office: Office) -> Bool {
 pub proof fn storing_loses_nothing(edits: [Edit], before: Office, write: Write, after: Office) {
   require is_truthful(edits, before), is_sound_write(edits, write), after.has_applied(write, before)
   claim is_truthful(edits, after), has_heard(edits, after, write.version())
+  claim after.is_no_older_than(before)
+  claim every version: Version {
+    if has_heard(edits, before, version) { has_heard(edits, after, version) }
+  }
+}
+
+pub spec fn is_sound_snapshot(edits: [Edit], library: Snapshot) -> Bool {
+  library.version <= edits.size and is_up_to_date(edits[..library.version], library.directory)
+}
+
+// The office has stored no later edit, so the snapshot has all that it has heard of.
+pub proof fn repairing_loses_nothing(
+  edits: [Edit],
+  before: Office,
+  library: Snapshot,
+  after: Office,
+) {
+  require is_truthful(edits, before), is_sound_snapshot(edits, library)
+  require before.newest <= library.version == after.newest, after.directory == library.directory
+  claim is_truthful(edits, after), after.is_no_older_than(before)
   claim every version: Version {
     if has_heard(edits, before, version) { has_heard(edits, after, version) }
   }

@@ -36,6 +36,7 @@ pub proof fn a_busy_client_has_someone_to_ask(
   is_reachable: [Bool],
 ) {
   require is_reachable.size == cluster.offices.size, is_most(is_reachable), cluster.is_busy(client)
+  require client is :editor(_) | :reader(_)
   claim round_of(cluster, client) is some(round) and any office in 0..is_reachable.size {
     is_reachable[office]
       and cluster.awaits(Message { client, office, body: :request(round.request) })
@@ -54,7 +55,7 @@ pub proof fn only_an_outage_stalls(cluster: Cluster, links: [Link]) {
   require every message: Message {
     if message.body is :request(request) and cluster.awaits(message) {
       links.get(message.office) != :up
-        and (request is :store(_) or links.get(message.office) != :read_only)
+        and (request is :store(_) | :repair(_) or links.get(message.office) != :read_only)
     }
   }
 

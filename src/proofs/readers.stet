@@ -4,6 +4,7 @@ import ../history { could_list, is_ascending, is_right }
 import ../messages { OfficeId }
 import ../poll { Finding, Poll }
 import ../reader { Progress, Reader }
+import ./snapshots { is_right_walk }
 import ./votes { Past, a_finding_is_right }
 
 spec fn is_listed_so_far(past: Past, completed: Size, place: Place, names: [Name]) -> Bool {
@@ -18,10 +19,12 @@ spec fn is_listed_so_far(past: Past, completed: Size, place: Place, names: [Name
 }
 
 pub spec fn is_sound_reader(past: Past, completed: Size, reader: Reader) -> Bool {
+  next: Place? = if reader.poll.has_majority() { none } else { reader.poll.place }
   past.is_honest_poll(completed, reader.poll)
     and reader.poll.side is :above
     and (reader.query is :lookup(_)
-      or is_listed_so_far(past, completed, reader.poll.place, reader.live_names))
+      or (is_listed_so_far(past, completed, reader.poll.place, reader.live_names)
+        and is_right_walk(past.edits, completed, reader.decided, next)))
 }
 
 // In any run, an honest reply keeps a reader sound, and any answer that it leads to is right.

@@ -6,7 +6,10 @@ import ../messages { Message, OfficeId, ReaderId, Reply, Request }
 import ../office { Office }
 import ../reader { Reader }
 import ./edits { is_sound_editor, is_sound_reply }
-import ./offices { is_sound_office, is_sound_write, storing_loses_nothing }
+import ./offices {
+  is_sound_office, is_sound_snapshot, is_sound_write, repairing_loses_nothing,
+  storing_loses_nothing,
+}
 import ./readers { is_sound_reader }
 import ./votes { Past }
 
@@ -26,8 +29,12 @@ pub spec fn is_sound_message(past: Past, message: Message) -> Bool {
       :reply(reply) =>
         reply is :gap(gap) and past.is_honest_gap(past.reads[id].completed, message.office, gap)
     }
-    :errand(_) => if message.body is :request(request) { request is :contents }
+    :errand(_) => if message.body is :request(request) { is_sound_errand(past, request) }
   }
+}
+
+pub spec fn is_sound_errand(past: Past, request: Request) -> Bool {
+  request is :contents or (request is :repair(library) and is_sound_snapshot(past.edits, library))
 }
 
 pub spec fn is_open_read(past: Past, id: ReaderId, reader: Reader) -> Bool {
@@ -69,6 +76,10 @@ pub proof fn the_rest_stays_sound(past: Past, later: Past, editor: Editor) {
     }
   }
 
+  claim every request: Request {
+    if is_sound_errand(past, request) { is_sound_errand(later, request) }
+  }
+
   claim every id: OfficeId {
     every office: Office {
       if is_sound_office(past, id, office) and stored_the_same(past, later, id) {
@@ -98,7 +109,11 @@ pub proof fn a_request_is_handled_soundly(
   later = past.after_handling(message.office, request)
   claim later.is_valid(), leads_to(past, later), is_sound_office(later, message.office, after)
   claim is_sound_message(later, Message { ..message, body: :reply(reply) })
+  claim after.is_no_older_than(before)
 
   // A write only replaces votes with ones that know of every edit up to its own.
   if request is :store(write) { storing_loses_nothing(past.edits, before, write, after) }
+  if request is :repair(library) and reply is :stored {
+    repairing_loses_nothing(past.edits, before, library, after)
+  }
 }
