@@ -4,6 +4,7 @@ import ./history { is_up_to_date }
 import ./messages { OfficeId }
 import ./simulation { Simulation }
 import ./snapshot { Snapshot }
+import ./transcript { is_right_checkup }
 
 pub type Goal = compare | repair
 pub type Repair = not_asked | confirmed | unconfirmed
@@ -20,6 +21,14 @@ pub fn check_office(
   proved require office < simulation.office_count(), library.version == simulation.edits().size
   proved require is_up_to_date(simulation.edits(), library.directory), simulation.is_idle()
   claim simulation.has_touched_only(office, old simulation)
+  claim is_right_checkup(
+    result,
+    goal,
+    simulation.network.links[office],
+    simulation.edits(),
+    (old simulation).cluster.offices[office].directory,
+    simulation.cluster.offices[office].directory,
+  )
 
   held = simulation.fetch(office) else return :no_reply
   :behind(differences) = compare(held, library.directory) else return :up_to_date

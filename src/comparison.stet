@@ -1,5 +1,7 @@
 // How an office's directory differs from the library.
 import ./directory { Directory, Name, Vote }
+import ./history { are_differences, is_ascending, is_up_to_date }
+import ./proofs/votes { Past }
 
 pub type Kind = missing | outdated | retired
 
@@ -10,10 +12,31 @@ pub data Difference { name: Name, kind: Kind, held: Vote, current: Vote }
 pub type Comparison = up_to_date | behind(List<Difference>)
 
 pub fn compare(office: Directory, library: Directory) -> Comparison {
+  claim (result is :up_to_date) == (office == library)
+  claim every past: Past {
+    if is_up_to_date(past.edits, library) and result is :behind(rows) {
+      are_differences(past.edits, office, rows)
+    }
+  }
+
   if office == library { return :up_to_date }
 
   var differences = List<Difference>()
-  for name in names_in_either(office, library) {
+  names = names_in_either(office, library)
+  for at, name in names {
+    invariant is_ascending(differences.map(difference => difference.name))
+    invariant every row in differences {
+      names[..at].has(row.name)
+        and row.held == office.vote(row.name)
+        and row.current == library.vote(row.name)
+        and kind_of(row.held, row.current) == row.kind
+    }
+
+    invariant every passed in names[..at] {
+      kind_of(office.vote(passed), library.vote(passed)) is none
+        or any row in differences { row.name == passed }
+    }
+
     (held, current) = (office.look_up(name), library.look_up(name))
     kind = kind_of(held, current) else continue
     differences.push(Difference { name, kind, held, current })
@@ -23,6 +46,11 @@ pub fn compare(office: Directory, library: Directory) -> Comparison {
 }
 
 fn names_in_either(one: Directory, other: Directory) -> List<Name> {
+  claim is_ascending(result)
+  claim every name: Name {
+    result.has(name) or (one.vote(name).wording is none and other.vote(name).wording is none)
+  }
+
   var names = one.entries.map(entry => entry.name) + other.entries.map(entry => entry.name)
   names.sort()
   names.dedup()

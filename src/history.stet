@@ -1,5 +1,6 @@
 // What a right answer is, in terms of nothing but the list of edits that the editor has begun. Only
 // claims use this, and it knows nothing of offices, messages or majorities.
+import ./comparison { Difference, Kind }
 import ./directory { Directory, Name, Vote }
 import ./editor { Edit }
 import ./reader { Answer, Query }
@@ -48,6 +49,31 @@ pub spec fn is_vote_in(edits: [Edit], name: Name, vote: Vote) -> Bool {
 // The directory is that of an office which missed none of these edits.
 pub spec fn is_up_to_date(edits: [Edit], directory: Directory) -> Bool {
   every name: Name { is_vote_in(edits, name, directory.vote(name)) }
+}
+
+// How an office with this vote on a name differs from the library, if it does.
+pub spec fn kind_in(edits: [Edit], name: Name, held: Vote) -> Kind? {
+  is_live = wording_in(edits, name) is not none
+  has_entry = held.wording is not none
+  if is_live and not has_entry { return :missing }
+  if is_live and held.version < version_in(edits, name) { return :outdated }
+  if has_entry and not is_live { return :retired }
+  none
+}
+
+// Just the clauses on which the office differs, in order and once each, with the true votes.
+pub spec fn are_differences(edits: [Edit], office: Directory, differences: [Difference]) -> Bool {
+  opaque
+  names = differences.map(difference => difference.name)
+  is_ascending(names)
+    and (every name: Name {
+      names.has(name) == (kind_in(edits, name, office.vote(name)) is not none)
+    })
+    and every row in differences {
+      row.held == office.vote(row.name)
+        and is_vote_in(edits, row.name, row.current)
+        and kind_in(edits, row.name, row.held) == row.kind
+    }
 }
 
 // In the next three, the first `completed` edits were complete when a read began. Any others

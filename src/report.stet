@@ -8,7 +8,10 @@ import ./messages { Write }
 import ./network { Link, Traffic }
 import ./poll { Poll }
 import ./simulation { Reading, Simulation }
-import ./transcript { confirmation, in_words, states_answer, states_counts, those_of, title_of }
+import ./transcript {
+  confirmation, in_words, states_answer, states_checkup, states_counts, tally_of, those_of,
+  title_of,
+}
 
 pub fn of_reading(reading: Reading, offices: [Text]) -> List<Text> {
   proved require reading.reader.poll.replies.size == offices.size
@@ -79,6 +82,8 @@ pub fn of_refusal(in_progress: Job) -> Text {
 }
 
 pub fn of_checkup(checkup: Checkup, office: Text, version: Version) -> List<Text> {
+  claim states_checkup(result, checkup, office, version)
+
   match checkup {
     :no_reply => ["{office} didn't reply"]
     :up_to_date => ["{office} is up to date at v{version}"]
@@ -173,6 +178,8 @@ fn written(write: Write) -> Text {
 }
 
 fn tally(differences: [Difference]) -> Text {
+  claim result == tally_of(differences)
+
   if differences.is_empty() { return "only gaps differ" }
 
   missing = differences.count(difference => difference.kind is :missing)

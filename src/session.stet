@@ -8,7 +8,7 @@ import ./report
 import ./script { Command, Script }
 import ./simulation { Simulation }
 import ./snapshot { Snapshot }
-import ./transcript { is_true_report, states_counts }
+import ./transcript { is_true_checkup, is_true_of_office, is_true_report, states_counts }
 
 pub fn play<E>(script: Script, faults: Faults, write: fn([u8]) fails E) {
   proved require every step in script.steps { step.command.fits(script.offices.size) }
@@ -17,6 +17,8 @@ pub fn play<E>(script: Script, faults: Faults, write: fn([u8]) fails E) {
   claim Simulation.new.calls.size <= 1
   claim never uses Simulation.make_edit except [run]
   claim never uses Simulation.set_link except [run]
+  claim never uses check_offices except [run]
+  claim never uses Simulation.repair except [check_offices]
   claim before run(_, command, offices) {
     script.steps.get(run.calls.size)?.command == command and offices == script.offices
   }
@@ -100,19 +102,38 @@ fn check_offices(
   if reading.answer is none { return report.of_reading(reading, offices) }
 
   library = Snapshot.of_listing(reading.reader.decided, simulation.cluster.editor.completed)
-  var lines = List<Text>()
+  var reports = List<List<Text>>()
   for office, name in offices {
     invariant simulation.is_idle(), simulation.edits() == (old simulation).edits()
     invariant simulation.cluster.editor == old simulation.cluster.editor
     invariant simulation.network.links == old simulation.network.links
+    invariant reports.size == office, simulation.office_count() == offices.size
+    invariant every id, lines in reports {
+      is_true_of_office(lines, id, goal, chosen, offices, old simulation, simulation)
+    }
+
+    invariant every id in office..offices.size {
+      simulation.cluster.offices[id] == (old simulation).cluster.offices[id]
+    }
 
     if chosen is none or chosen == office {
       checkup = check_office(edit simulation, office, library, goal)
-      lines.append(report.of_checkup(checkup, name, library.version))
+      reports.push(report.of_checkup(checkup, name, library.version))
+      prove is_true_checkup(
+        reports[office],
+        name,
+        goal,
+        simulation.network.links[office],
+        simulation.edits(),
+        (old simulation).cluster.offices[office].directory,
+        simulation.cluster.offices[office].directory,
+      )
+    } else {
+      reports.push([])
     }
   }
 
-  lines
+  reports.flat_map(lines => lines)
 }
 
 // Describes the edit that has just completed, or else the one in progress, if there is either.

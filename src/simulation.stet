@@ -76,7 +76,9 @@ pub fn Simulation.make_edit(edit self, change: Edit) -> Job? {
   claim if succeeds and can_write(@network.links) { result is not none }
   claim @network.links == old @network.links
   claim if succeeds or (old self).is_editor_at_rest() { @is_editor_at_rest() }
-  claim if fails { @cluster.editor == old @cluster.editor }
+  claim if fails {
+    @cluster.editor == old @cluster.editor and identical(@network, old @network)
+  }
 
   @cluster.begin_edit(change)
   @settle().job

@@ -5,8 +5,8 @@ import ./editor { Edit }
 import ./history { is_up_to_date }
 import ./poll { Finding, Poll }
 import ./proofs/snapshots {
-  is_copied_up_to, is_whole_walk, place_after, place_at, a_quiet_poll_is_exact,
-  a_ghost_settles_its_gap, is_right_poll, is_right_gap,
+  a_ghost_settles_its_gap, a_quiet_poll_is_exact, is_copied_up_to, is_right_gap, is_right_poll,
+  is_whole_walk, place_after, place_at,
 }
 import ./proofs/votes { Past }
 

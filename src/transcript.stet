@@ -1,7 +1,11 @@
 // What a transcript has to say. Only claims use this, and it shares no code with the report.
+import ./checkup { Checkup, Goal }
+import ./comparison { Difference }
+import ./directory { Directory }
 import ./editor { Edit }
-import ./history { is_right }
-import ./network { Traffic, can_read, can_write }
+import ./history { are_differences, is_right, is_up_to_date }
+import ./messages { OfficeId }
+import ./network { Link, Traffic, can_read, can_write }
 import ./reader { Answer, Query }
 import ./script { Command }
 import ./simulation { Simulation }
@@ -33,7 +37,8 @@ pub spec fn is_true_report(
   none_completed = after.completed() == before.completed()
   has_edits and has_links and match command {
     :ask(query) => none_completed and is_true_reading(lines, query, before)
-    :change(_) if was_editing => none_completed
+    :change(_) | :check(_, _) if was_editing => none_completed
+      and identical(after.network, before.network)
       and lines.size == 1
       and lines[0] == "refused: " + latest_title(before) + " is still in progress"
     :change(_) => is_true_status(lines, offices, after)
@@ -42,7 +47,9 @@ pub spec fn is_true_report(
     } else {
       lines.is_empty()
     }
-    :show | :check(_, _) => none_completed
+    :show => none_completed
+    :check(goal, chosen) =>
+      none_completed and is_true_check(lines, goal, chosen, offices, before, after)
   }
 }
 
@@ -54,6 +61,92 @@ spec fn is_true_reading(lines: [Text], query: Query, before: Simulation) -> Bool
   }
 
   is_answered or (line.starts_with("no answer: ") and not can_read(before.network.links))
+}
+
+// Each office that's taken has a true report, in order, and the others are left as they were.
+pub spec fn is_true_check(
+  lines: [Text],
+  goal: Goal,
+  chosen: OfficeId?,
+  offices: [Text],
+  before: Simulation,
+  after: Simulation,
+) -> Bool {
+  opaque
+  is_unanswered = lines.size == 1
+    and lines[0].starts_with("no answer: ")
+    and not can_read(before.network.links)
+    and after.cluster.offices == before.cluster.offices
+
+  is_unanswered or any reports: List<List<Text>> {
+    lines == reports.flat_map(report => report)
+      and reports.size == offices.size
+      and every id, report in reports {
+        is_true_of_office(report, id, goal, chosen, offices, before, after)
+      }
+  }
+}
+
+pub spec fn is_true_of_office(
+  lines: [Text],
+  id: Int,
+  goal: Goal,
+  chosen: OfficeId?,
+  offices: [Text],
+  before: Simulation,
+  after: Simulation,
+) -> Bool {
+  offices.get(id) is some(name)
+    and before.network.links.get(id) is some(link)
+    and before.cluster.offices.get(id) is some(was)
+    and after.cluster.offices.get(id) is some(now)
+    and if chosen is some(other) and other != id {
+      lines.is_empty() and now == was
+    } else {
+      is_true_checkup(lines, name, goal, link, before.edits(), was.directory, now.directory)
+    }
+}
+
+pub spec fn is_true_checkup(
+  lines: [Text],
+  office: Text,
+  goal: Goal,
+  link: Link,
+  edits: [Edit],
+  held: Directory,
+  now: Directory,
+) -> Bool {
+  opaque
+  any checkup: Checkup {
+    is_right_checkup(checkup, goal, link, edits, held, now)
+      and states_checkup(lines, checkup, office, edits.size)
+  }
+}
+
+// An office only changes by a repair that's confirmed, and is then up to date.
+pub spec fn is_right_checkup(
+  checkup: Checkup,
+  goal: Goal,
+  link: Link,
+  edits: [Edit],
+  held: Directory,
+  now: Directory,
+) -> Bool {
+  opaque
+  (checkup is :no_reply) == (link is :down | :slow) and match checkup {
+    :no_reply => now == held
+    :up_to_date => now == held and is_up_to_date(edits, now)
+    :behind(differences, repair) => is_behind(edits, held, differences) and match repair {
+      :not_asked => goal is :compare and now == held
+      :confirmed => goal is :repair and link is :up and is_up_to_date(edits, now)
+      :unconfirmed => goal is :repair and link is :read_only and now == held
+    }
+  }
+}
+
+spec fn is_behind(edits: [Edit], held: Directory, differences: [Difference]) -> Bool {
+  are_differences(edits, held, differences)
+    and any library: Directory { is_up_to_date(edits, library) and held != library }
 }
 
 // The latest edit is called complete only if it is, and then the offices that are named are a
@@ -94,6 +187,33 @@ pub spec fn states_answer(line: [u8], query: Query, answer: Answer) -> Bool {
     }
     else => false
   }
+}
+
+// This leaves out the table, which comes between the first line and that about a repair.
+pub spec fn states_checkup(lines: [Text], checkup: Checkup, office: Text, version: Int) -> Bool {
+  opaque
+  first = lines.first() else return false
+  last = lines[lines.size - 1]
+  match checkup {
+    :no_reply => lines.size == 1 and first == office + " didn't reply"
+    :up_to_date =>
+      lines.size == 1 and first == office + " is up to date at v" + signed_decimal(version)
+    :behind(differences, repair) => {
+      first == office + " is behind v" + signed_decimal(version) + ": " + tally_of(differences)
+        and match repair {
+          :not_asked => true
+          :confirmed => last == office + " is repaired to v" + signed_decimal(version)
+          :unconfirmed => last == office + " didn't confirm the repair"
+        }
+    }
+  }
+}
+
+pub spec fn tally_of(rows: [Difference]) -> [u8] {
+  if rows.is_empty() { return "only gaps differ" }
+  (signed_decimal(rows.count(row => row.kind is :missing)) + " missing, ")
+    + (signed_decimal(rows.count(row => row.kind is :outdated)) + " outdated, ")
+    + (signed_decimal(rows.count(row => row.kind is :retired)) + " retired")
 }
 
 pub spec fn states_counts(line: [u8], traffic: Traffic, held: Int) -> Bool {

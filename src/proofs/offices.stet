@@ -1,8 +1,9 @@
 // Why an office stays honest: each write is right as of its own version, and the office stores
 // writes only in order.
+import ../comparison { Difference }
 import ../directory { Name, Version }
 import ../editor { Edit }
-import ../history { is_up_to_date, stamps, wording_in }
+import ../history { are_differences, is_up_to_date, stamps, wording_in }
 import ../messages { OfficeId, Write }
 import ../office { Office }
 import ../snapshot { Snapshot }
@@ -74,4 +75,17 @@ pub proof fn repairing_loses_nothing(
   claim every version: Version {
     if has_heard(edits, before, version) { has_heard(edits, after, version) }
   }
+}
+
+// Any clause that a comparison leaves out has the library's wording at that office, or is absent
+// from both. So it overlooks no retired clause, and no old wording.
+pub proof fn a_comparison_overlooks_nothing(
+  edits: [Edit],
+  office: Office,
+  rows: [Difference],
+  name: Name,
+) {
+  require is_truthful(edits, office), are_differences(edits, office.directory, rows)
+  require every row in rows { row.name != name }
+  claim office.directory.vote(name).wording == wording_in(edits, name)
 }
