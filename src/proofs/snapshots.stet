@@ -143,6 +143,9 @@ pub proof fn a_quiet_poll_is_exact(edits: [Edit], completed: Size, poll: Poll, f
     if poll.skips(finding, name) {
       wording_in(edits, name) is none and version_in(edits, name) == poll.newest_gap()
     }
+  } by {
+    prove poll.is_winner(name, Vote { version: poll.newest_gap(), wording: none })
+    prove is_vote_in(edits, name, Vote { version: poll.newest_gap(), wording: none })
   }
 }
 
