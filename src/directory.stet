@@ -145,7 +145,6 @@ pub fn Directory.set_last_gap(edit self, version: Version) {
       }
   }
 
-  prove if @entries.last() is some(last) { @vote(last.name) == last.vote() }
   @gap_versions[@entries.size] = version
 }
 

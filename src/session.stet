@@ -106,7 +106,6 @@ fn check_offices(
   for office, name in offices {
     invariant simulation.is_idle(), simulation.edits() == (old simulation).edits()
     invariant simulation.cluster.editor == old simulation.cluster.editor
-    invariant simulation.network.links == old simulation.network.links
     invariant reports.size == office, simulation.office_count() == offices.size
     invariant every id, lines in reports {
       is_true_of_office(lines, id, goal, chosen, offices, old simulation, simulation)

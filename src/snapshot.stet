@@ -24,7 +24,6 @@ pub fn Snapshot.of_listing(polls: [Poll], version: Version) -> Snapshot {
 
   var library = Snapshot { version, directory: Directory.new() }
   for at, poll in polls {
-    invariant library.version == version
     invariant every past: Past {
       if version == past.edits.size and is_whole_walk(past.edits, version, polls) {
         is_copied_up_to(past.edits, library.directory, place_at(polls, at, none))

@@ -62,6 +62,4 @@ pub proof fn a_delivery_keeps_to_the_errand(
   claim if outcome is :send(messages) {
     every sent in messages { is_expected(start, after, links, sent) }
   }
-
-  prove if message.client is :reader(_) { after.offices == before.offices }
 }

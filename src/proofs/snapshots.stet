@@ -43,27 +43,6 @@ pub spec fn is_whole_walk(edits: [Edit], completed: Size, polls: [Poll]) -> Bool
 proof fn one_name_is_nearest(poll: Poll, finding: Finding) {
   require poll.is_nearest(finding)
   claim is_next(poll, place_after(finding))
-
-  prove every other: Finding {
-    if poll.is_nearest(other) { other.name() == finding.name() }
-  } by {
-    prove if other.name() is some(name) { not poll.skips(finding, name) }
-    prove if finding.name() is some(name) { not poll.skips(other, name) }
-  }
-}
-
-proof fn a_majority_is_right(past: Past, completed: Size, poll: Poll) {
-  require past.is_valid(), past.is_honest_poll(completed, poll), poll.has_majority()
-  require poll.side is :above, poll.place is :start | :after(_)
-  claim is_right_poll(past.edits, completed, poll)
-
-  prove every name: Name {
-    every vote: Vote {
-      if poll.is_winner(name, vote) { could_read(past.edits, completed, name, vote) }
-    }
-  } by {
-    the_winner_is_current(past, completed, poll, name, vote)
-  }
 }
 
 pub proof fn a_walk_moves_on(polls: [Poll], poll: Poll, finding: Finding) {
@@ -79,7 +58,15 @@ pub proof fn a_walk_moves_on(polls: [Poll], poll: Poll, finding: Finding) {
     }
   } by {
     one_name_is_nearest(poll, finding)
-    a_majority_is_right(past, completed, poll)
+
+    // The poll is right because a majority replied.
+    prove every name: Name {
+      every vote: Vote {
+        if poll.is_winner(name, vote) { could_read(past.edits, completed, name, vote) }
+      }
+    } by {
+      the_winner_is_current(past, completed, poll, name, vote)
+    }
   }
 }
 
@@ -91,6 +78,8 @@ proof fn a_gap_has_one_version(edits: [Edit], one: Name, other: Name) {
   claim version_in(edits, one) == version_in(edits, other)
 
   prove wording_in(edits, one) is none and wording_in(edits, other) is none
+
+  // The last edit added neither, and a deletion that reaches one reaches the other.
   prove stamps(edits, one) == stamps(edits, other)
 
   if not edits.is_empty() and not stamps(edits, one) {
@@ -145,7 +134,6 @@ pub proof fn a_quiet_poll_is_exact(edits: [Edit], completed: Size, poll: Poll, f
     }
   } by {
     prove poll.is_winner(name, Vote { version: poll.newest_gap(), wording: none })
-    prove is_vote_in(edits, name, Vote { version: poll.newest_gap(), wording: none })
   }
 }
 
@@ -164,20 +152,12 @@ pub proof fn a_ghost_settles_its_gap(
   claim is_right_gap(edits, directory, poll, finding, version_in(edits, ghost))
 
   a_quiet_poll_is_exact(edits, completed, poll, finding)
-  prove every name: Name {
-    if is_in_reach(directory, poll, finding, name) { wording_in(edits, name) is none }
-  }
 
-  prove is_in_reach(directory, poll, finding, ghost)
   prove every name: Name {
     if is_in_reach(directory, poll, finding, name) {
       version_in(edits, name) == version_in(edits, ghost)
     }
   } by {
-    prove every other: Name {
-      if is_between(other, name, ghost) { is_in_reach(directory, poll, finding, other) }
-    }
-
     a_gap_has_one_version(edits, name, ghost)
   }
 }
