@@ -27,6 +27,31 @@ example leaves a deletion half done. Here it runs on a bad network:
 `--loss` and `--repeats` are percentages of messages, from 0 to 99. Messages always arrive in a
 random order, and the same seed gives the same run.
 
+## Comparing and repairing
+
+An office that comes back from an outage stays behind until it's repaired. This is from
+examples/repair.txt:
+
+    > repair tokyo
+    tokyo is behind v6: 1 missing, 1 outdated, 1 retired
+                           tokyo     majority
+      fee        outdated  entry v1  entry v4
+      indemnity  retired   entry v2  gap v5
+      notice     missing   gap v0    entry v6
+    tokyo is repaired to v6
+
+Here v6 is the latest completed edit. `compare` gives the same report without the last line, and
+changes nothing. A clause has a row if it's:
+
+- `missing`: live, but the office has no entry for it.
+- `outdated`: live, but the office's entry has an older version, even with the same wording.
+- `retired`: absent, but the office has an entry for it.
+
+With no rows, the report is `tokyo is up to date at v6`, or `tokyo is behind v6: only gaps differ`.
+An office that's `down` or `slow` "didn't reply". One that's `read-only` can be compared, but stays
+behind, and "didn't confirm the repair". Both commands are refused while an edit is in progress, and
+say "no answer" without a majority. Nothing that failed is tried again later.
+
 ## Scripts
 
 A script is the named file, or standard input. It has a command on each line, and a line that starts
@@ -77,6 +102,10 @@ into a program that stops reading, such as `head`, it exits with 141.
   is complete when a majority has confirmed it.
 - **An office** (src/office.stet) replaces all that it has inside such a gap, ghosts included, and
   stores the two neighbors in case it missed them. It drops any write that's older than its latest.
+- **A comparison** (src/checkup.stet) puts the whole library together from the replies to one
+  listing (src/snapshot.stet), so no single office needs every edit. It then asks the office for its
+  directory. **A repair** sends it that library in one write, which it takes unless it has stored a
+  later edit.
 
 A directory is a sorted list, so an edit's cost grows with the library. Adding 100,000 clauses and
 deleting them again, in the worst order, takes about a minute and a half. The cost of a command
@@ -100,6 +129,19 @@ simulated network, and that no node loses what it has stored.
 - A read that overlaps edits gives, for each name, what was true before or after one of them.
 - An office that stores a deletion keeps no entry inside its gap, which covers the deleted name.
 - No read is answered, and no edit completes, without replies from a majority.
+
+**Comparisons and repairs.** See `is_true_check` in src/transcript.stet, and `Cluster.deliver`.
+
+- An office that's reported repaired or up to date has, for every name, the wording and the version
+  that an office which missed no edit would.
+- A comparison finds exactly the missing, outdated and retired clauses, in order, with the office's
+  version and the library's. Its first line counts them. Printing the table is only tested.
+- All of the answers above stay right in runs with repairs, however late or often those arrive. No
+  message lowers any office's version of a name.
+- The only offices that change are those that are reported repaired, and no version is taken.
+- While an edit is in progress, both commands are refused and send nothing. Otherwise, if a majority
+  can be read, each office that's taken has its report, in order. It "didn't reply" just when it's
+  `down` or `slow`, and `repair` leaves it up to date if it's `up`.
 
 **Finishing.** See src/finishing.stet and `Simulation.settle`.
 
@@ -137,9 +179,12 @@ messages.
 - That the simulated network loses and repeats messages at the given rates, and that a message gets
   through in the end. Losses are random, so no proof says that a command returns.
 - That a whole run's counts add up to the requests and replies that its commands call for.
-- The rest of a transcript: the tables of votes, `show`, the ends of a deletion's gap, "already
-  absent", what follows "no answer:" or "in progress:", and the closing reminder of an edit in
-  progress.
+- That a comparison or a repair sends each request just once when nothing is lost, and that mending
+  a link doesn't finish a repair that failed.
+- That an office is only said to differ in its gaps when it does.
+- The rest of a transcript: the tables of votes and of differences, `show`, the ends of a deletion's
+  gap, "already absent", what follows "no answer:" or "in progress:", and the closing reminder of an
+  edit in progress.
 - Writing the lines out, replacing control characters, the options, the error messages and the exit
   codes.
 - That the rules on names leave out every space and control character, and that a name is printed
@@ -148,5 +193,6 @@ messages.
 - That a slow office's backlog doesn't grow with retries, or slow other commands down.
 
 src/session.tests plays generated scripts with up to seven offices, and checks each transcript
-against a plain map and against `show`. Other tests run the editor and three readers together on a
-hostile network, and check every answer and its version over 20,000 edits through the built program.
+against a plain map and against `show`. Other tests run the editor, three readers and repairs
+together on a hostile network. Through the built program, they check every answer and its version
+over 20,000 edits, and repair an office that missed 100,000.
