@@ -138,10 +138,10 @@ simulated network, and that no node loses what it has stored.
   version and the library's. Its first line counts them. Printing the table is only tested.
 - All of the answers above stay right in runs with repairs, however late or often those arrive. No
   message lowers any office's version of a name.
-- The only offices that change are those that are reported repaired, and no version is taken.
-- While an edit is in progress, both commands are refused and send nothing. Otherwise, if a majority
-  can be read, each office that's taken has its report, in order. It "didn't reply" just when it's
-  `down` or `slow`, and `repair` leaves it up to date if it's `up`.
+- Neither command takes a version. While an edit is in progress, both are refused and send nothing.
+  Otherwise, the only offices that change are those that are reported repaired.
+- If it isn't refused and a majority can be read, each office that's taken has its report, in order.
+  It "didn't reply" just when it's `down` or `slow`, and `repair` leaves it up to date if it's `up`.
 
 **Finishing.** See src/finishing.stet and `Simulation.settle`.
 
