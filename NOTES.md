@@ -1,8 +1,11 @@
 # Notes
 
 ## Open questions about the spec
-- **Should a comparison's counts have thousands separators?** The ticket only shows small ones. They
-  have none, as in the summary, so it says `20000 missing` where a listing says `20,000 clauses`.
+- **What should `repair tokyo from paris` do when Tokyo has something newer than Paris?** The ticket
+  says to copy, but that lowers a version, against rule 13. If only Tokyo and London stored a
+  deletion, Tokyo and Paris would then be a majority that brings the clause back. So if the copy has
+  an older version of any name, live or absent, Tokyo doesn't take it, and the report is
+  `tokyo didn't confirm the repair`. Should that have a report of its own, or merge the two?
 
 ## Rules that must always hold
 1. Once a clause's deletion is complete, no lookup finds it until it's added again, whichever
@@ -10,7 +13,8 @@
 2. Deleting a clause never hides another, and never brings back its older wording.
 3. A listing with no edit in progress gives exactly the live names, in order.
 4. An office that stores a deletion keeps nothing under the deleted name.
-5. Nothing is answered, and no edit is complete, without a majority of the offices.
+5. Nothing is answered, and no edit is complete, without a majority of the offices. A repair from
+   one other office needs none.
 6. While a majority can be reached, every edit, lookup and listing finishes.
 7. A lookup gives a live clause the version of its latest addition. It gives an absent name that of
    the latest deletion whose gap took it in, or 0 if none has.
@@ -25,11 +29,14 @@
 13. No repair changes a lookup's or a listing's answer, or lowers any office's version of a name,
     however messages are lost, repeated or delayed.
 14. A comparison names exactly the clauses on which the office differs.
+15. An office that's reported to match another holds exactly what that one does.
+16. A repair changes no office but the one that's being repaired.
 
 ## Other rules
 - A name is one word. Names are compared byte by byte, so case matters and `Z` comes before `a`.
 - A name that README.md's rules don't allow is refused, and never repaired. That error comes ahead
-  of a wrong number of words or an unknown office. The names in `offices` are checked from the left.
+  of a wrong number of words or an unknown office. The names in `offices` are checked from the left,
+  and so are the two around `from`. An unknown office comes ahead of the same office twice.
 - A line ends with LF or CR LF. Any other line break is refused, ahead of any other mistake on its
   line. Only spaces and tabs separate words.
 - A clause may be called `(end)` or `>`.
@@ -48,10 +55,14 @@
   a later gap that covers them.
 - A repair is all or nothing. It isn't an edit, and takes no version.
 - While an edit is in progress, `compare` and `repair` give one `refused:` line, and send nothing.
-  If no majority can be read, they give the one `no answer:` line that `list` would, and stop there.
-- Otherwise each sends what one `list` would, and then one request to each office that it takes.
-  `repair` also sends one write to each that replied and is behind. Each of these gets one reply if
-  it arrives, and without `--loss` none is sent twice.
+- Without `from`, each sends what one `list` would. If no majority can be read, it gives the one
+  `no answer:` line that `list` would, and stops there. Otherwise it sends one request to each office
+  that it takes, and `repair` sends one write to each that replied and is behind.
+- `repair OFFICE from OTHER` sends one request to OTHER, and if that's answered, one to OFFICE. If
+  that's answered too and they differ, it sends OFFICE one write, even one that it won't take.
+- Each of those requests and writes gets one reply if it arrives, and without `--loss` none is sent
+  twice.
+- A comparison's counts have no thousands separators.
 - A comparison or a repair that fails isn't tried again later. A slow office answers the request
   when its link is mended, and that reply is counted but ignored.
 - A slow link holds one copy of each message, however often it's sent. The other copies aren't
