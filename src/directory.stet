@@ -104,6 +104,36 @@ pub fn Directory.look_up(self, name: Name) -> Vote {
   @gap_at(:before(name)).vote(name) else never
 }
 
+// True if some name, live or absent, has a lower version here than in the other directory.
+pub fn Directory.is_older_anywhere(self, other: Directory) -> Bool {
+  claim result == any name: Name { @vote(name).version < other.vote(name).version }
+
+  // A version can only change at an entry or just after one, so no other name needs a look.
+  var mine: Size = 0, theirs: Size = 0, first_in_gap = ""
+  loop {
+    if @version_at(mine, first_in_gap) < other.version_at(theirs, first_in_gap) { return true }
+    name = earlier_name(@name_at(mine), other.name_at(theirs)) else return false
+    if @version_at(mine, name) < other.version_at(theirs, name) { return true }
+
+    if @name_at(mine) == name { mine += 1 }
+    if other.name_at(theirs) == name { theirs += 1 }
+    first_in_gap = "{name}\u{0}"
+  }
+}
+
+fn Directory.name_at(self, at: Size) -> Str? { (try @entries.get(at)).name }
+
+// The version of a name that has `at` entries below it.
+fn Directory.version_at(self, at: Size, name: Str) -> Version {
+  proved require at <= @entries.size
+
+  if @name_at(at) == name { @entries[at].version } else { @gap_versions[at] }
+}
+
+fn earlier_name(one: Str?, other: Str?) -> Str? {
+  if one is some(name) and other is some(rival) and rival < name { rival } else { one else other }
+}
+
 // A new name splits its gap in two, and both halves keep that gap's version.
 pub fn Directory.store(edit self, entry: Entry) {
   claim @entries.has(entry)

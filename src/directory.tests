@@ -73,3 +73,49 @@ test "a directory agrees with a table that has a vote for every name" (changes: 
     }
   }
 }
+
+type SmallVersion = Version where it <= 2
+
+// The version of an entry, if there is one, and of the gap above it.
+type Slot = (SmallVersion, SmallVersion)?
+
+// The first is the least name of all, and no name lies between the next two.
+const slot_names: List<Name> = ["", "a", "a\u{0}", "b"]
+
+fn Directory.with_slots(start: Version, slots: [Slot]) -> Directory {
+  var directory = Directory.new()
+  directory.set_last_gap(start)
+  for at, slot in slots {
+    (version, gap_above) = slot else continue
+    directory.store(entry_of(slot_names[at], version))
+    directory.set_last_gap(gap_above)
+  }
+
+  directory
+}
+
+test "a directory is older somewhere just when a lookup shows it" (
+  starts: [SmallVersion; 2],
+  slots: [Slot; 4],
+  other_slots: [Slot; 4],
+) {
+  one = Directory.with_slots(starts[0], slots)
+  other = Directory.with_slots(starts[1], other_slots)
+  names = slot_names + ["0", "am", "z"]
+  expect one.is_older_anywhere(other)
+    == names.any(name => one.look_up(name).version < other.look_up(name).version)
+}
+
+test "one older entry or gap is enough, wherever it is" {
+  full: List<Slot> = [none, (2, 2), none, (2, 2)]
+  newer = Directory.with_slots(2, full)
+  older = each(
+    Directory.with_slots(1, full),
+    Directory.with_slots(2, [none, (1, 2), none, (2, 2)]),
+    Directory.with_slots(2, [none, (2, 1), none, (2, 2)]),
+    Directory.with_slots(2, [none, none, none, (1, 2)]),
+    Directory.with_slots(2, [none, (2, 2), none, (2, 1)]),
+  )
+  expect older.is_older_anywhere(newer)
+  expect not newer.is_older_anywhere(older) and not older.is_older_anywhere(older)
+}
