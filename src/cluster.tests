@@ -53,6 +53,14 @@ fn Trial.begin_repair(edit self) {
   @cluster.begin_errand(@rng.below(@cluster.offices.size), :repair(library))
 }
 
+// An office's own directory may lack edits that the one it's sent to has confirmed.
+fn Trial.copy_any_office(edit self) {
+  if @is_editing() { return }
+  directory = @cluster.offices[@rng.below(@cluster.offices.size)].directory
+  @snapshots.push(Snapshot { version: @completed, directory })
+  @cluster.begin_errand(@rng.below(@cluster.offices.size), :repair(@snapshots[@snapshots.size - 1]))
+}
+
 // Holds off new edits for as long as it takes to read the library.
 fn Trial.take_snapshot(edit self) {
   is_down = List.filled(@cluster.offices.size, false)
@@ -131,6 +139,7 @@ fn Trial.run_with_faults(edit self, count: Size) {
       20..=24 => if not @in_flight.is_empty() { _ = @take_any() }
       25..=34 => if @rng.choice(@delivered) is some(stale) { @deliver(stale) }
       35 => if @rng.chance(0.2) { @take_snapshot() } else { @begin_repair() }
+      36..=38 => @copy_any_office()
       else => @step(is_down)
     }
   }

@@ -51,6 +51,11 @@ pub spec fn is_up_to_date(edits: [Edit], directory: Directory) -> Bool {
   every name: Name { is_vote_in(edits, name, directory.vote(name)) }
 }
 
+// An office that holds one directory would lose something by taking this copy in its place.
+pub spec fn would_lower(offered: Directory, held: Directory) -> Bool {
+  any name: Name { offered.vote(name).version < held.vote(name).version }
+}
+
 // How an office with this vote on a name differs from the library, if it does.
 pub spec fn kind_in(edits: [Edit], name: Name, held: Vote) -> Kind? {
   is_live = wording_in(edits, name) is not none

@@ -1,5 +1,6 @@
 // The rules that an office follows.
 import ./directory { Directory, Name, Version }
+import ./history { would_lower }
 import ./messages { Reply, Request, Write }
 
 pub type Office {
@@ -35,7 +36,10 @@ pub spec fn Office.has_handled(self, request: Request, before: Office, reply: Re
 // The same, for the requests that errands make.
 pub spec fn Office.has_served(self, request: Request, before: Office, reply: Reply) -> Bool {
   :repair(library) = request else return self == before and reply == :contents(@directory)
-  if library.version < before.newest { return self == before and reply is :overtaken }
+  if library.version < before.newest or would_lower(library.directory, before.directory) {
+    return self == before and reply is :overtaken
+  }
+
   @directory == library.directory and @newest == library.version and reply is :stored
 }
 
@@ -73,6 +77,9 @@ pub fn Office.handle(edit self, request: Request) -> Reply? {
     :repair(library) => {
       // A late repair would undo the edits since, and a late edit would undo the repair.
       if library.version < @newest { return :overtaken }
+
+      // A copy of another office may lack an edit that's only complete because this one stored it.
+      if library.directory.is_older_anywhere(@directory) { return :overtaken }
 
       @directory = library.directory
       @newest = library.version

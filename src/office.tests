@@ -55,3 +55,12 @@ test "a late repair doesn't undo an addition" {
   expect office.handle(:repair(empty_library(2))) == :overtaken
   expect office.directory.entries.size == 1
 }
+
+test "a repair that lacks an edit which the office has stored isn't taken, however recent it is" {
+  var office = Office.new(), directory = Directory.new()
+  _ = office.handle(each(addition(1), :store(:gap(empty_gap(1)))))
+  before = copy office
+  directory.store(Entry { name: "z", wording: "x", version: 2 })
+  expect office.handle(:repair(Snapshot { version: 2, directory })) == :overtaken
+  expect office == before
+}

@@ -10,7 +10,8 @@ import ./proofs/snapshots {
 }
 import ./proofs/votes { Past }
 
-// What an office would hold after this many edits, if it had missed none.
+// A directory as it stood after this many edits. A listing's has missed none of them, but a copy of
+// one office's may have.
 pub data Snapshot { version: Version, directory: Directory }
 
 // The listing has to have finished, and to have overlapped no edit.
