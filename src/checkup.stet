@@ -1,4 +1,4 @@
-// Compares one office with the library, and repairs it if that's asked for.
+// Compares one office with the library or with another office, and repairs it if that's asked for.
 import ./comparison { Difference, compare }
 import ./history { is_up_to_date }
 import ./messages { OfficeId }
@@ -38,4 +38,20 @@ pub fn check_office(
   }
 
   :behind(differences, repair)
+}
+
+// How a repair from another office ended.
+pub type Copying = no_reply(OfficeId) | already_matches | now_matches | unconfirmed
+
+// The write is sent even if the source is behind, since it's for the office to refuse it.
+pub fn copy_office(edit simulation: Simulation, office: OfficeId, source: OfficeId) -> Copying {
+  proved require office < simulation.office_count(), source < simulation.office_count()
+  proved require simulation.is_idle()
+
+  directory = simulation.fetch(source) else return :no_reply(source)
+  held = simulation.fetch(office) else return :no_reply(office)
+  if held == directory { return :already_matches }
+
+  offered = Snapshot { version: simulation.cluster.editor.completed, directory }
+  if simulation.repair(office, offered) { :now_matches } else { :unconfirmed }
 }

@@ -34,6 +34,9 @@ spec fn has_valid_name(command: Command, offices: [Text]) -> Bool {
     :change(:add(name, _)) | :change(:delete(name)) | :ask(:lookup(name)) => is_name(name)
     :set_link(office, _) | :check(_, some(office)) =>
       office < offices.size and is_name(offices[office])
+    :repair_from(office, source) => every id in [office, source] {
+      id < offices.size and is_name(offices[id])
+    }
     :ask(:listing) | :show | :check(_, none) => true
   }
 }
@@ -60,6 +63,12 @@ pub spec fn spells(words: [[u8]], command: Command, offices: [Text]) -> Bool {
       some(office) => words.size == 2 and office < offices.size and words[1] == offices[office]
       none => words.size == 1
     }
+    :repair_from(office, source) => words.size == 4
+      and words[0] == "repair"
+      and offices.get(office) == words[1]
+      and words[2] == "from"
+      and offices.get(source) == words[3]
+      and words[1] != words[3]
   }
 }
 

@@ -349,6 +349,165 @@ test "a repair takes one known office, or none" with scenarios {
   expect_refusal("add fee Pay in full.\nrepair berlin\n", "line 2: there's no office called berlin")
   expect_refusal(
     "compare london\nrepair\nrepair paris tokyo\n",
-    "line 3: expected `repair [OFFICE]`",
+    "line 3: expected `repair [OFFICE [from OTHER]]`",
   )
+}
+
+test "an office is given another's entries, wordings and gaps" with scenarios {
+  output = """
+    > down london
+    > add fee Pay in 30 days.
+    v1 (add fee) is complete: paris and tokyo confirmed the entry
+    > add indemnity The client bears all losses.
+    v2 (add indemnity) is complete: paris and tokyo confirmed the entry
+    > up london
+    > down tokyo
+    > add fee Pay in 14 days.
+    v3 (add fee) is complete: london and paris confirmed the entry
+    > delete indemnity
+    v4 (delete indemnity) is complete: london and paris confirmed a gap from fee to the end
+    the votes before it wrote:
+                       london    paris     tokyo
+      fee        live  entry v3  entry v3  -
+      indemnity  live  gap v0    entry v2  -
+      (end)            gap v0    gap v0    -
+    > add notice Either side may give notice.
+    v5 (add notice) is complete: london and paris confirmed the entry
+    > up tokyo
+    > repair tokyo from paris
+    tokyo now matches paris
+    > show
+      london  up  (v0) fee:v3 (v4) notice:v5 (v4)
+      paris   up  (v0) fee:v3 (v4) notice:v5 (v4)
+      tokyo   up  (v0) fee:v3 (v4) notice:v5 (v4)
+    > repair tokyo from london
+    tokyo already matches london
+    > down paris
+    > lookup indemnity
+    indemnity is absent at v4
+                         london  paris  tokyo
+      indemnity  absent  gap v4  -      gap v4
+
+    messages: 46 delivered, 0 repeated, 9 lost, 0 still held
+    """
+  expect_transcript(output)
+}
+
+test "a repair from another office needs no majority" with scenarios {
+  output = """
+    > down d
+    > down e
+    > add fee Pay in 30 days.
+    v1 (add fee) is complete: a, b and c confirmed the entry
+    > up e
+    > down c
+    > add notice Either side may give notice.
+    v2 (add notice) is complete: a, b and e confirmed the entry
+    > up c
+    > up d
+    > down a
+    > down b
+    > down e
+    > repair d
+    no answer: c and d replied, which isn't a majority of 5
+    > repair d from c
+    d now matches c
+    > show
+      a  down  (v0) fee:v1 (v0) notice:v2 (v0)
+      b  down  (v0) fee:v1 (v0) notice:v2 (v0)
+      c  up    (v0) fee:v1 (v0)
+      d  up    (v0) fee:v1 (v0)
+      e  down  (v0) notice:v2 (v0)
+
+    messages: 22 delivered, 0 repeated, 7 lost, 0 still held
+    """
+  expect_transcript(output, first_line: "offices a b c d e")
+}
+
+test "a repair from another office says which of the two failed, and isn't tried again"
+    with scenarios {
+  output = """
+    > down tokyo
+    > add fee Pay in 30 days.
+    v1 (add fee) is complete: london and paris confirmed the entry
+    > down paris
+    > repair tokyo from paris
+    paris didn't reply
+    > read-only paris
+    > repair tokyo from paris
+    tokyo didn't reply
+    > read-only tokyo
+    > repair tokyo from paris
+    tokyo didn't confirm the repair
+    > up tokyo
+    > show
+      london  up         (v0) fee:v1 (v0)
+      paris   read-only  (v0) fee:v1 (v0)
+      tokyo   up         (v0)
+    > repair tokyo from paris
+    tokyo now matches paris
+    > read-only tokyo
+    > repair tokyo from paris
+    tokyo already matches paris
+    > slow london
+    > repair tokyo from london
+    london didn't reply
+
+    messages: 20 delivered, 0 repeated, 4 lost, 1 still held
+    """
+  expect_transcript(output)
+}
+
+test "no office is copied while an edit is in progress" with scenarios {
+  output = """
+    > down paris
+    > down tokyo
+    > add fee Pay in 30 days.
+    v1 (add fee) is in progress: london confirmed the entry
+    > repair tokyo from london
+    refused: v1 (add fee) is still in progress
+
+    v1 (add fee) is in progress: london confirmed the entry
+    messages: 2 delivered, 0 repeated, 2 lost, 0 still held
+    """
+  expect_transcript(output)
+}
+
+test "an office called from is repaired, and copied, like any other" with scenarios {
+  output = """
+    > down from
+    > add fee Pay in 30 days.
+    v1 (add fee) is complete: paris and tokyo confirmed the entry
+    > delete fee
+    v2 (delete fee) is complete: paris and tokyo confirmed a gap from the start to the end
+    the votes before it wrote:
+                     from  paris     tokyo
+      (start)        -     gap v0    gap v0
+      fee      live  -     entry v1  entry v1
+      (end)          -     gap v0    gap v0
+    > up from
+    > repair from from paris
+    from now matches paris
+    > repair tokyo from from
+    tokyo already matches from
+    > show
+      from   up  (v2)
+      paris  up  (v2)
+      tokyo  up  (v2)
+
+    messages: 30 delivered, 0 repeated, 5 lost, 0 still held
+    """
+  expect_transcript(output, first_line: "offices from paris tokyo")
+}
+
+test "a repair from another office takes two known ones that differ" with scenarios {
+  expect_refusal(
+    "add fee Pay in full.\nrepair tokyo from tokyo\n",
+    "line 2: tokyo can't be repaired from itself",
+  )
+  expect_refusal(
+    "repair tokyo from paris\nrepair tokyo from berlin\n",
+    "line 2: there's no office called berlin",
+  )
+  expect_refusal("repair tokyo to paris\n", "line 1: expected `repair [OFFICE [from OTHER]]`")
 }

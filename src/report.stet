@@ -1,10 +1,10 @@
 // Describes what happened, with the versions behind it. Each function returns lines of text.
 import unicode
-import ./checkup { Checkup }
+import ./checkup { Checkup, Copying }
 import ./comparison { Difference }
 import ./directory { Directory, Gap, Name, Version, Vote }
 import ./editor { Edit, Job }
-import ./messages { Write }
+import ./messages { OfficeId, Write }
 import ./network { Link, Traffic }
 import ./poll { Poll }
 import ./simulation { Reading, Simulation }
@@ -101,6 +101,18 @@ pub fn of_checkup(checkup: Checkup, office: Text, version: Version) -> List<Text
 
       lines
     }
+  }
+}
+
+pub fn of_copying(copying: Copying, office: OfficeId, source: OfficeId, offices: [Text]) -> Text {
+  proved require office < offices.size, source < offices.size
+  proved require if copying is :no_reply(silent) { silent < offices.size }
+
+  match copying {
+    :no_reply(silent) => "{offices[silent]} didn't reply"
+    :already_matches => "{offices[office]} already matches {offices[source]}"
+    :now_matches => "{offices[office]} now matches {offices[source]}"
+    :unconfirmed => "{offices[office]} didn't confirm the repair"
   }
 }
 

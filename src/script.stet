@@ -17,12 +17,17 @@ pub type Command =
   | set_link(OfficeId, Link)
   | show
   | check(Goal, OfficeId?)  // With no office, it takes them all.
+  | repair_from(OfficeId, source: OfficeId)
 
 pub data Step { text: Text, command: Command }
 pub data Script { offices: List<Text>, steps: List<Step> }
 
 pub spec fn Command.fits(self, office_count: Size) -> Bool {
-  if self is :set_link(office, _) | :check(_, some(office)) { office < office_count }
+  match self {
+    :set_link(office, _) | :check(_, some(office)) => office < office_count
+    :repair_from(office, source) => office < office_count and source < office_count
+    :change(_) | :ask(_) | :show | :check(_, none) => true
+  }
 }
 
 pub type Problem =
@@ -30,6 +35,7 @@ pub type Problem =
   | usage(Text)
   | unknown_office(Text)
   | repeated_office(Text)
+  | own_source(Text)
   | late_offices
   | char_in_name(Char)
   | uncomposed_name(Text)
@@ -45,6 +51,7 @@ pub fn Invalid.message(self) -> Text {
     :usage(form) => "expected `{form}`"
     :unknown_office(name) => "there's no office called {name}"
     :repeated_office(name) => "two offices are called {name}"
+    :own_source(name) => "{name} can't be repaired from itself"
     :late_offices => "`offices` can only be the first command"
     :char_in_name(c) => "a name can't contain {code_point(c)}"
     :uncomposed_name(name) => "the name {name} isn't in Unicode's composed form (NFC)"
@@ -137,6 +144,7 @@ fn parse_command(verb: Str, operands: [Text], offices: [Text]) -> Command {
   takes_name =
     verb is "add" | "delete" | "lookup" | "compare" | "repair" or link_named(verb) is not none
   if takes_name and operands.first() is some(name) { check_name(name) }
+  if verb == "repair" and operands is [_, "from", source, ..] { check_name(source) }
 
   if link_named(verb) is some(link) {
     [name] = operands else fail Problem.usage("{verb} OFFICE")
@@ -154,9 +162,15 @@ fn parse_command(verb: Str, operands: [Text], offices: [Text]) -> Command {
     ("list" | "show", _) => fail Problem.usage(verb)
     ("compare", []) => :check(:compare, none)
     ("compare", [name]) => :check(:compare, office_named(name, offices))
+    ("compare", _) => fail Problem.usage("compare [OFFICE]")
     ("repair", []) => :check(:repair, none)
     ("repair", [name]) => :check(:repair, office_named(name, offices))
-    ("compare" | "repair", _) => fail Problem.usage("{verb} [OFFICE]")
+    ("repair", [name, "from", other]) => {
+      (office, source) = (office_named(name, offices), office_named(other, offices))
+      if name == other { fail Problem.own_source(name) }
+      :repair_from(office, source)
+    }
+    ("repair", _) => fail Problem.usage("repair [OFFICE [from OTHER]]")
     else => fail Problem.unknown_command(verb)
   }
 }

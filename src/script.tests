@@ -17,6 +17,7 @@ test command_of {
   "compare paris"              => :check(:compare, 1)
   "repair"                     => :check(:repair, none)
   "repair tokyo"               => :check(:repair, 2)
+  "repair tokyo from paris"    => :repair_from(2, 1)
   "up london"                  => :set_link(0, :up)
   "down paris"                 => :set_link(1, :down)
   "slow tokyo"                 => :set_link(2, :slow)
@@ -55,6 +56,28 @@ test complaint {
   "offices a\noffices b"         => "line 2: `offices` can only be the first command"
 }
 
+test "a repair from another office takes two different ones, around the word from" {
+  usage = "expected `repair [OFFICE [from OTHER]]`"
+  (line, reason) = each(
+    ("repair tokyo from", usage),
+    ("repair from paris", usage),
+    ("repair tokyo From paris", usage),
+    ("repair tokyo from paris london", usage),
+    ("compare tokyo from paris", "expected `compare [OFFICE]`"),
+    ("repair from", "there's no office called from"),
+    ("repair berlin from rome", "there's no office called berlin"),
+    ("repair berlin from berlin", "there's no office called berlin"),
+    ("repair paris from paris", "paris can't be repaired from itself"),
+  )
+  expect complaint(line) == "line 1: {reason}"
+}
+
+test "an office may be called from" {
+  expect command_of("offices a from\nrepair from") == :check(:repair, 1)
+  expect command_of("offices a from\nrepair from from a") == :repair_from(1, 0)
+  expect command_of("offices a from\nrepair a from from") == :repair_from(0, 1)
+}
+
 // Every place where a script has a name.
 const naming_lines: List<Text> = [
   "offices NAME b",
@@ -66,6 +89,11 @@ const naming_lines: List<Text> = [
   "compare NAME paris",
   "repair NAME",
   "repair NAME paris",
+  "repair NAME from paris",
+  "repair NAME from \u{200b}",
+  "repair paris from NAME",
+  "repair berlin from NAME",
+  "repair paris from NAME now",
   "up NAME",
   "down NAME",
   "slow NAME",

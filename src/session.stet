@@ -1,6 +1,6 @@
 // Plays a script on a new simulation, and writes the transcript.
 import printf
-import ./checkup { Goal, check_office }
+import ./checkup { Goal, check_office, copy_office }
 import ./editor { Job }
 import ./messages { OfficeId }
 import ./network { Faults }
@@ -18,7 +18,8 @@ pub fn play<E>(script: Script, faults: Faults, write: fn([u8]) fails E) {
   claim never uses Simulation.make_edit except [run]
   claim never uses Simulation.set_link except [run]
   claim never uses check_offices except [run]
-  claim never uses Simulation.repair except [check_offices]
+  claim never uses copy_office except [run]
+  claim never uses Simulation.repair except [check_offices, copy_office]
   claim before run(_, command, offices) {
     script.steps.get(run.calls.size)?.command == command and offices == script.offices
   }
@@ -82,6 +83,13 @@ fn run(edit simulation: Simulation, command: Command, offices: [Text]) -> List<T
     :ask(query) => report.of_reading(simulation.ask(query), offices)
     :show => report.of_offices(simulation, offices)
     :check(goal, chosen) => check_offices(edit simulation, goal, chosen, offices)
+    :repair_from(office, source) => {
+      if simulation.cluster.editor.job is some(in_progress) {
+        return [report.of_refusal(in_progress)]
+      }
+
+      [report.of_copying(copy_office(edit simulation, office, source), office, source, offices)]
+    }
   }
 }
 

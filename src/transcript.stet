@@ -3,7 +3,7 @@ import ./checkup { Checkup, Goal }
 import ./comparison { Difference }
 import ./directory { Directory }
 import ./editor { Edit }
-import ./history { are_differences, is_right, is_up_to_date }
+import ./history { are_differences, is_right, is_up_to_date, would_lower }
 import ./messages { OfficeId }
 import ./network { Link, Traffic, can_read, can_write }
 import ./reader { Answer, Query }
@@ -37,7 +37,7 @@ pub spec fn is_true_report(
   none_completed = after.completed() == before.completed()
   has_edits and has_links and match command {
     :ask(query) => none_completed and is_true_reading(lines, query, before)
-    :change(_) | :check(_, _) if was_editing => none_completed
+    :change(_) | :check(_, _) | :repair_from(_, _) if was_editing => none_completed
       and identical(after.network, before.network)
       and lines.size == 1
       and lines[0] == "refused: " + latest_title(before) + " is still in progress"
@@ -50,6 +50,8 @@ pub spec fn is_true_report(
     :show => none_completed
     :check(goal, chosen) =>
       none_completed and is_true_check(lines, goal, chosen, offices, before, after)
+    :repair_from(office, source) =>
+      none_completed and is_true_copy(lines, office, source, offices, before, after)
   }
 }
 
@@ -147,6 +149,39 @@ pub spec fn is_right_checkup(
 spec fn is_behind(edits: [Edit], held: Directory, differences: [Difference]) -> Bool {
   are_differences(edits, held, differences)
     and any library: Directory { is_up_to_date(edits, library) and held != library }
+}
+
+// The one line says what became of the office, and no other office changes.
+pub spec fn is_true_copy(
+  lines: [Text],
+  office: OfficeId,
+  source: OfficeId,
+  offices: [Text],
+  before: Simulation,
+  after: Simulation,
+) -> Bool {
+  [line] = lines else return false
+  (some(name), some(source_name)) = (offices.get(office), offices.get(source)) else return false
+  held = before.cluster.offices.get(office)?.directory else return false
+  now = after.cluster.offices.get(office)?.directory else return false
+  offered = after.cluster.offices.get(source)?.directory else return false
+  links = before.network.links
+  keeps_others = every id, other in after.cluster.offices {
+    id == office or before.cluster.offices.get(id) == other
+  }
+
+  keeps_others
+    and if links.get(source) is some(:down | :slow) {
+      line == source_name + " didn't reply" and now == held
+    } else if links.get(office) is some(:down | :slow) {
+      line == name + " didn't reply" and now == held
+    } else if held == offered {
+      line == name + " already matches " + source_name and now == offered
+    } else if links.get(office) == :up and not would_lower(offered, held) {
+      line == name + " now matches " + source_name and now == offered
+    } else {
+      line == name + " didn't confirm the repair" and now == held
+    }
 }
 
 // The latest edit is called complete only if it is, and then the offices that are named are a
