@@ -19,6 +19,7 @@ type Action =
   | set_link(office: u8, link: u8)
   | compare(u8?)
   | repair(u8?)
+  | repair_from(office: u8, source: u8)
 
 type Actions = List<Action> where it.size <= 40
 
@@ -314,6 +315,35 @@ fn Model.checkups(edit self, chosen: u8?, is_repair: Bool) -> List<Text> {
   taken.flat_map(office => @checkup(office, is_repair))
 }
 
+fn Model.shown_version(self, office: Text, name: Text) -> Int {
+  @shown(office, name).cut('v').1?.to_int() else panic("a cell has a version")
+}
+
+// A name with "+" after it is in the gap just above that name.
+fn Model.has_newer(self, office: Text, source: Text) -> Bool {
+  probes = ["(start)"] + names + names.map(name => "{name}+")
+  probes.any(name => @shown_version(office, name) > @shown_version(source, name))
+}
+
+fn Model.repair_from(edit self, office: Text, source: Text) -> Text {
+  if @pending is some(pending) { return "refused: {pending.title} is still in progress" }
+  if not @readable().has(source) { return "{source} didn't reply" }
+  if not @readable().has(office) { return "{office} didn't reply" }
+  if @directories[office] == @directories[source] { return "{office} already matches {source}" }
+  if not @writable().has(office) or @has_newer(office, source) {
+    return "{office} didn't confirm the repair"
+  }
+
+  @directories[office] = @directories[source]
+  "{office} now matches {source}"
+}
+
+// There have to be at least two offices.
+fn pick_two(offices: [Text], first: u8, second: u8) -> (Text, Text) {
+  office = pick(offices, first)
+  (office, pick(offices.filter(other => other != office), second))
+}
+
 fn transcript(text: Str, faults: Faults = Faults {}) -> Text {
   var bytes = List<u8>()
   play(script.parse(text), faults, piece => bytes.extend(piece))
@@ -331,11 +361,17 @@ fn line_for(action: Action, at: Int, offices: [Text]) -> Text {
     :compare(some(office)) => "compare {pick(offices, office)}"
     :repair(none) => "repair"
     :repair(some(office)) => "repair {pick(offices, office)}"
+    :repair_from(first, second) => {
+      (office, source) = pick_two(offices, first, second)
+      "repair {office} from {source}"
+    }
   }
 }
 
 // Each command is followed by `show`, which its votes and confirmations have to agree with.
-fn check_script(office_count: Size, faults: Faults, actions: [Action]) {
+fn check_script(office_count: Size, faults: Faults, drawn: [Action]) {
+  // A lone office has no other to be repaired from, and the parser would refuse the script.
+  actions = drawn.filter(action => office_count > 1 or action is not :repair_from(_, _))
   offices = copy all_offices[..office_count]
   var text = "offices {offices.join(" ")}\n"
   for at, action in actions { text.add("{line_for(action, at, offices)}\nshow\n") }
@@ -371,6 +407,11 @@ fn check_script(office_count: Size, faults: Faults, actions: [Action]) {
         expect block[1..].map(line => words_of(line).join(" ")) == lines
         expect model.directories == predicted.directories
       }
+      :repair_from(first, second) => {
+        (office, source) = pick_two(offices, first, second)
+        expect block[1..] == [predicted.repair_from(office, source)]
+        expect model.directories == predicted.directories
+      }
     }
   }
 
@@ -393,7 +434,7 @@ test "a transcript agrees with a plain map, and with each office's own directory
 test "so does a long one, with any number of offices" {
   office_count = Size(each(1..=7))
   var rng = random.new(office_count), actions = List<Action>()
-  for _ in 0..420 {
+  for _ in 0..480 {
     (first, second) = (u8(rng.below(256)), u8(rng.below(256)))
     chosen: u8? = if second < 64 { none } else { first }
     kinds = [
@@ -404,6 +445,7 @@ test "so does a long one, with any number of offices" {
       :set_link(first, second),
       :compare(chosen),
       :repair(chosen),
+      :repair_from(first, second),
     ]
     actions.push(kinds[rng.below(kinds.size)])
   }
@@ -476,6 +518,58 @@ test "a comparison or a repair sends a listing's messages, and each of its own j
 
   command = if takes_all { "{goal.name}" } else { "{goal.name} tokyo" }
   expect counts_after(start + command, Faults { seed }) == counts
+}
+
+fn link_line(link: Link, office: Str) -> Text { "{link.name.replace("_", "-")} {office}\n" }
+
+// Tokyo is behind Paris, or ahead of it, or neither.
+test "a repair from another office sends each message once, and mending a link sends no more" {
+  (source_link, link) = (each(Link.all), each(Link.all))
+  outage = each("down tokyo", "down paris", "down london")
+  start = "{outage}\nadd m x\n" + link_line(source_link, "paris") + link_line(link, "tokyo")
+  var counts = counts_after(start, Faults {})
+  for asked in [source_link, link] {
+    match asked {
+      :up | :read_only => counts[0] += 2
+      :down => counts[2] += 1
+      :slow => counts[3] += 1
+    }
+
+    if asked is :down | :slow { break }
+  }
+
+  if source_link is :up | :read_only and outage != "down london" {
+    if link is :up { counts[0] += 2 }
+    if link is :read_only { counts[2] += 1 }
+  }
+
+  repaired = "{start}repair tokyo from paris\n"
+  expect counts_after(repaired, Faults {}) == counts
+  expect counts_after("{repaired}up paris\nup tokyo", Faults {})
+    == [counts[0] + 2 * counts[3], 0, counts[2], 0]
+}
+
+// Each edit needs both of the offices that are up, so no loss changes who holds it.
+test "a repair from another office undoes no edit, on any network" (faults: Faults) {
+  (edits, answer) = each(
+    ("down paris\nadd fee Old.", "live at v1: Old."),
+    ("down tokyo\nadd fee Old.\nup tokyo\ndown paris\nadd fee New.", "live at v2: New."),
+    ("down tokyo\nadd fee Old.\nup tokyo\ndown paris\ndelete fee", "absent at v2"),
+    ("down paris\ndelete fee", "absent at v1"),
+  )
+
+  // Paris may also have a later edit that Tokyo lacks, so that neither has all that the other does.
+  later = each("", "down tokyo\nadd venue Here.\nup tokyo\n")
+  text = "{edits}\nup paris\n{later}down london\nrepair tokyo from paris\nlookup fee"
+  expect transcript(text, faults)
+    .contains("\ntokyo didn't confirm the repair\n> lookup fee\nfee is {answer}\n")
+}
+
+test "a retired clause is only copied to an office that missed its deletion too" {
+  start = "offices a b c d e\ndown e\nadd fee Old.\ndown d\ndelete fee\nup d\nup e\n"
+  output = transcript("{start}repair e from d\nrepair a from d\ndown b\ndown c\nlookup fee")
+  expect output.contains("\ne now matches d\n> repair a from d\na didn't confirm the repair\n")
+  expect output.contains("\nfee is absent at v2\n")
 }
 
 test "names that differ by case are different clauses" {
