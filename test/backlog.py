@@ -22,3 +22,6 @@ for link in ["down", "slow", "read-only"]:
 
 for command in ["slow tokyo", "add z x", "delete a", "lookup m", "list", "show", "repair"]:
     check(f"{command}\n")
+
+check("repair paris from london\n")
+check("repair paris from tokyo\n")

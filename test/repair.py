@@ -35,3 +35,24 @@ for faults in [[], ["--seed", "7", "--loss", "30", "--repeats", "30"]]:
 
     london, paris, tokyo = (line.split()[2:] for line in shown.splitlines()[:3])
     assert london == paris == tokyo, faults
+
+# Tokyo lacks every clause. Then Paris lacks just the last, which is found at the end of the copy.
+script = ["down tokyo"] + [f"add {name} New." for name in missing]
+script += ["up tokyo", "down london", "repair tokyo from paris", "repair tokyo from paris"]
+script += ["up london", "down paris", f"add {missing[-1]} Newer.", "up paris", "down london"]
+script += ["repair tokyo from paris", "repair paris from tokyo", "show"]
+
+for faults in [[], ["--seed", "7", "--loss", "30", "--repeats", "30"]]:
+    lines = subprocess.run(
+        [os.environ["PROGRAM"], *faults],
+        input="\n".join(script), capture_output=True, text=True, check=True, timeout=SECONDS,
+    ).stdout.splitlines()
+    assert [report for line, report in zip(lines, lines[1:]) if line.startswith("> repair")] == [
+        "tokyo now matches paris",
+        "tokyo already matches paris",
+        "tokyo didn't confirm the repair",
+        "paris now matches tokyo",
+    ], faults
+
+    london, paris, tokyo = (line.split()[2:] for line in lines[-5:-2])
+    assert london == paris == tokyo and len(tokyo) == 2 * COUNT + 1, faults
