@@ -5,6 +5,7 @@ import ./messages { OfficeId }
 import ./simulation { Simulation }
 import ./snapshot { Snapshot }
 import ./transcript { is_right_checkup }
+import ./proofs/offices { the_whole_library_lowers_nothing }
 
 pub type Goal = compare | repair
 pub type Repair = not_asked | confirmed | unconfirmed
@@ -32,6 +33,11 @@ pub fn check_office(
 
   held = simulation.fetch(office) else return :no_reply
   :behind(differences) = compare(held, library.directory) else return :up_to_date
+  proof the_whole_library_lowers_nothing(
+    simulation.edits(),
+    library,
+    simulation.cluster.offices[office],
+  )
   repair: Repair = match goal {
     :compare => :not_asked
     :repair => if simulation.repair(office, library) { :confirmed } else { :unconfirmed }
@@ -46,7 +52,8 @@ pub type Copying = no_reply(OfficeId) | already_matches | now_matches | unconfir
 // The write is sent even if the source is behind, since it's for the office to refuse it.
 pub fn copy_office(edit simulation: Simulation, office: OfficeId, source: OfficeId) -> Copying {
   proved require office < simulation.office_count(), source < simulation.office_count()
-  proved require simulation.is_idle()
+  proved require simulation.is_idle(), simulation.cluster.editor.job is none
+  claim simulation.has_touched_only(office, old simulation)
 
   directory = simulation.fetch(source) else return :no_reply(source)
   held = simulation.fetch(office) else return :no_reply(office)

@@ -1,6 +1,7 @@
 // One office's copy of the library: entries in order of name, with a version on each entry and on
 // each gap around them. So a directory has a version for every possible name, even one that it has
 // never heard of.
+import ./proofs/names { nothing_comes_between }
 
 pub type Name = Text
 
@@ -111,23 +112,43 @@ pub fn Directory.is_older_anywhere(self, other: Directory) -> Bool {
   // A version can only change at an entry or just after one, so no other name needs a look.
   var mine: Size = 0, theirs: Size = 0, first_in_gap = ""
   loop {
+    invariant @has_below(mine, first_in_gap), other.has_below(theirs, first_in_gap)
+    invariant every passed: Name {
+      if passed < first_in_gap { @vote(passed).version >= other.vote(passed).version }
+    }
+
+    decreases @entries.size - mine + other.entries.size - theirs
+
     if @version_at(mine, first_in_gap) < other.version_at(theirs, first_in_gap) { return true }
     name = earlier_name(@name_at(mine), other.name_at(theirs)) else return false
     if @version_at(mine, name) < other.version_at(theirs, name) { return true }
 
     if @name_at(mine) == name { mine += 1 }
     if other.name_at(theirs) == name { theirs += 1 }
-    first_in_gap = "{name}\u{0}"
+    first_in_gap = just_after(name)
   }
 }
 
 fn Directory.name_at(self, at: Size) -> Str? { (try @entries.get(at)).name }
 
+spec fn Directory.has_below(self, count: Size, name: Name) -> Bool {
+  count <= @entries.size and every at, entry in @entries { (entry.name < name) == (at < count) }
+}
+
 // The version of a name that has `at` entries below it.
-fn Directory.version_at(self, at: Size, name: Str) -> Version {
-  proved require at <= @entries.size
+fn Directory.version_at(self, at: Size, name: Name) -> Version {
+  proved require @has_below(at, name)
+  claim result == @vote(name).version
 
   if @name_at(at) == name { @entries[at].version } else { @gap_versions[at] }
+}
+
+fn just_after(name: Str) -> Name {
+  claim every other: Name { (name < other) == (result <= other) } by {
+    nothing_comes_between(name, other)
+  }
+
+  "{name}\u{0}"
 }
 
 fn earlier_name(one: Str?, other: Str?) -> Str? {

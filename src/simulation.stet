@@ -3,12 +3,13 @@
 import ./cluster { Cluster, is_right_answer }
 import ./directory { Directory }
 import ./editor { Edit, Job }
-import ./history { is_right, is_up_to_date }
+import ./history { is_right, would_lower }
 import ./messages { Message, OfficeId, ReaderId, Reply, Request }
 import ./network { Faults, Link, Network, can_read, can_write, gets_through }
 import ./reader { Answer, Query, Reader }
 import ./snapshot { Snapshot }
 import ./proofs/errands { a_delivery_keeps_to_the_errand, has_only_served, is_on_errand }
+import ./proofs/offices { is_sound_snapshot }
 import ./proofs/progress { only_an_outage_stalls }
 import ./proofs/runs { is_sound_errand }
 import ./proofs/snapshots { is_whole_walk }
@@ -153,8 +154,11 @@ pub fn Simulation.fetch(edit self, office: OfficeId) -> Directory? {
 // Has one office replace all that it holds. Returns true if it confirms that it has.
 pub fn Simulation.repair(edit self, office: OfficeId, library: Snapshot) -> Bool {
   proved require office < @office_count(), @is_idle()
-  proved require library.version == @edits().size, is_up_to_date(@edits(), library.directory)
-  claim @has_touched_only(office, old self), result == (@network.links[office] is :up)
+  proved require library.version == @edits().size, is_sound_snapshot(@edits(), library)
+  claim @has_touched_only(office, old self)
+  claim result
+    == (@network.links[office] is :up
+      and not would_lower(library.directory, (old @cluster.offices)[office].directory))
   claim @cluster.offices[office].directory
     == if result { library.directory } else { (old @cluster.offices)[office].directory }
 

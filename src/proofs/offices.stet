@@ -3,7 +3,7 @@
 import ../comparison { Difference }
 import ../directory { Name, Version }
 import ../editor { Edit }
-import ../history { are_differences, is_up_to_date, stamps, wording_in }
+import ../history { are_differences, is_up_to_date, stamps, wording_in, would_lower }
 import ../messages { OfficeId, Write }
 import ../office { Office }
 import ../snapshot { Snapshot }
@@ -59,10 +59,20 @@ pub proof fn storing_loses_nothing(edits: [Edit], before: Office, write: Write, 
 }
 
 pub spec fn is_sound_snapshot(edits: [Edit], library: Snapshot) -> Bool {
-  library.version <= edits.size and is_up_to_date(edits[..library.version], library.directory)
+  library.version <= edits.size and every name: Name {
+    library.directory.vote(name).version <= library.version
+      and is_true(edits, name, library.directory.vote(name))
+  }
 }
 
-// The office has stored no later edit, so the snapshot has all that it has heard of.
+// A library that has missed no edit has all that any office has heard of.
+pub proof fn the_whole_library_lowers_nothing(edits: [Edit], library: Snapshot, office: Office) {
+  require library.version == edits.size, is_up_to_date(edits, library.directory)
+  require is_truthful(edits, office)
+  claim is_sound_snapshot(edits, library), not would_lower(library.directory, office.directory)
+}
+
+// The office only takes a snapshot that has all that it has heard of.
 pub proof fn repairing_loses_nothing(
   edits: [Edit],
   before: Office,
@@ -71,6 +81,7 @@ pub proof fn repairing_loses_nothing(
 ) {
   require is_truthful(edits, before), is_sound_snapshot(edits, library)
   require before.newest <= library.version == after.newest, after.directory == library.directory
+  require not would_lower(library.directory, before.directory)
   claim is_truthful(edits, after), after.is_no_older_than(before)
   claim every version: Version {
     if has_heard(edits, before, version) { has_heard(edits, after, version) }
