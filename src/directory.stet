@@ -112,6 +112,7 @@ pub fn Directory.is_older_anywhere(self, other: Directory) -> Bool {
   // A version can only change at an entry or just after one, so no other name needs a look.
   var mine: Size = 0, theirs: Size = 0, first_in_gap = ""
   loop {
+    // `mine` and `theirs` count the entries that have been passed.
     invariant @has_below(mine, first_in_gap), other.has_below(theirs, first_in_gap)
     invariant every passed: Name {
       if passed < first_in_gap { @vote(passed).version >= other.vote(passed).version }

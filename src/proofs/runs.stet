@@ -113,6 +113,8 @@ pub proof fn a_request_is_handled_soundly(
 
   // A write only replaces votes with ones that know of every edit up to its own.
   if request is :store(write) { storing_loses_nothing(past.edits, before, write, after) }
+
+  // A repair is only taken if it lowers no version.
   if request is :repair(library) and reply is :stored {
     repairing_loses_nothing(past.edits, before, library, after)
   }
