@@ -52,6 +52,23 @@ An office that's `down` or `slow` "didn't reply". One that's `read-only` can be 
 behind, and "didn't confirm the repair". Both commands are refused while an edit is in progress, and
 say "no answer" without a majority. Nothing that failed is tried again later.
 
+`repair tokyo from paris` needs no majority, and takes at most six messages if none is lost or
+repeated. It gives Tokyo a copy of Paris's entries, wordings and gaps, all or nothing. Paris may
+itself be behind, so this doesn't say that Tokyo is up to date. It too is refused while an edit is
+in progress. Otherwise the report is the first of these that applies:
+
+| Report | When |
+|-|-|
+| `paris didn't reply` | Paris is `down` or `slow`. |
+| `tokyo didn't reply` | Tokyo is. |
+| `tokyo already matches paris` | They held the same. |
+| `tokyo didn't confirm the repair` | Tokyo is `read-only`, or has something newer than Paris. |
+| `tokyo now matches paris` | The copy was made. |
+
+**An office never takes a copy that has an older version of any name, live or absent,** since that
+could undo a completed edit. If each office has something that the other lacks, neither can be
+repaired from the other. Use `repair tokyo`, or a third office that has it all.
+
 ## Scripts
 
 A script is the named file, or standard input. It has a command on each line, and a line that starts
@@ -70,6 +87,7 @@ end: a CR on its own, U+000B, U+000C, U+0085, U+2028 or U+2029.
 | `show` | Prints each office's own directory. |
 | `compare [OFFICE]` | Says how the office, or each office, differs from the majority. |
 | `repair [OFFICE]` | Does that, and then brings it up to date. |
+| `repair OFFICE from OTHER` | Gives it a copy of a different office, unless it has something newer. |
 | `down OFFICE` | Loses the office's messages. |
 | `slow OFFICE` | Holds its messages back until its link changes. |
 | `read-only OFFICE` | Loses just the writes that are sent to it. |
@@ -104,8 +122,8 @@ into a program that stops reading, such as `head`, it exits with 141.
   stores the two neighbors in case it missed them. It drops any write that's older than its latest.
 - **A comparison** (src/checkup.stet) puts the whole library together from the replies to one
   listing (src/snapshot.stet), so no single office needs every edit. It then asks the office for its
-  directory. **A repair** sends it that library in one write, which it takes unless it has stored a
-  later edit.
+  directory. **A repair** sends it that library in one write, or else the directory of one other
+  office. It takes that unless it has stored a later edit, or has a newer version of some name.
 
 A directory is a sorted list, so an edit's cost grows with the library. Adding 100,000 clauses and
 deleting them again, in the worst order, takes about a minute and a half. The cost of a command
@@ -139,9 +157,19 @@ simulated network, and that no node loses what it has stored.
 - All of the answers above stay right in runs with repairs, however late or often those arrive. No
   message lowers any office's version of a name.
 - Neither command takes a version. While an edit is in progress, both are refused and send nothing.
-  Otherwise, the only offices that change are those that are reported repaired.
-- If it isn't refused and a majority can be read, each office that's taken has its report, in order.
-  It "didn't reply" just when it's `down` or `slow`, and `repair` leaves it up to date if it's `up`.
+  Otherwise, the only offices that change are those that are reported repaired, or to now match.
+- Without `from`, if it isn't refused and a majority can be read, each office that's taken has its
+  report, in order. It "didn't reply" just when it's `down` or `slow`, and `repair` leaves it up to
+  date if it's `up`.
+
+**Repairs from one other office.** See `is_true_copy` in src/transcript.stet.
+
+- An office that's reported to match another holds exactly the same entries, wordings and gaps, with
+  the same versions. After any other report, it holds what it did before.
+- No other office changes.
+- The report is the one that the table above gives. So an office that's `up` takes the copy just
+  when that would lower no version, with or without a majority.
+- What's said above of answers, versions and an edit in progress holds for these repairs too.
 
 **Finishing.** See src/finishing.stet and `Simulation.settle`.
 
@@ -195,4 +223,4 @@ messages.
 src/session.tests plays generated scripts with up to seven offices, and checks each transcript
 against a plain map and against `show`. Other tests run the editor, three readers and repairs
 together on a hostile network. Through the built program, they check every answer and its version
-over 20,000 edits, and repair an office that missed 100,000.
+over 20,000 edits, and repair an office that missed 100,000, from a majority and from one other.
