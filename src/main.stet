@@ -18,8 +18,7 @@ import ./session
 //   show               print each office's own directory
 //   compare [OFFICE]   say how an office, or each office, differs from the majority
 //   repair [OFFICE]    do that, and then bring it up to date
-//   repair OFFICE from OTHER
-//                      give it a copy of another office, unless it has something newer
+//   repair OFFICE from OTHER   give it a copy of OTHER, unless it has something newer
 //   down OFFICE        lose its messages
 //   slow OFFICE        hold its messages back
 //   read-only OFFICE   lose the writes that are sent to it
