@@ -144,31 +144,33 @@ simulated network, and that no node loses what it has stored.
 - A lookup's version is exact. A live clause has that of its latest addition. An absent name has
   that of the latest deletion whose gap took it in, or 0 if none has.
 - A listing that overlaps no edit gives exactly the live names, in order.
-- A read that overlaps edits gives, for each name, what was true before or after one of them.
+- A read that overlaps edits gives, for each name, what was true before or after one of them. So
+  while a deletion is in progress, one lookup may say absent and the next live.
 - An office that stores a deletion keeps no entry inside its gap, which covers the deleted name.
 - No read is answered, and no edit completes, without replies from a majority.
 
 **Comparisons and repairs.** See `is_true_check` in src/transcript.stet, and `Cluster.deliver`.
 
-- An office that's reported repaired or up to date has, for every name, the wording and the version
-  that an office which missed no edit would.
+- An office that's reported up to date, or that `repair` reports repaired, has the same wording and
+  version for every name as an office that missed no edit.
 - A comparison finds exactly the missing, outdated and retired clauses, in order, with the office's
   version and the library's. Its first line counts them. Printing the table is only tested.
 - All of the answers above stay right in runs with repairs, however late or often those arrive. No
   message lowers any office's version of a name.
-- Neither command takes a version. While an edit is in progress, both are refused and send nothing.
-  Otherwise, the only offices that change are those that are reported repaired, or to now match.
-- Without `from`, if it isn't refused and a majority can be read, each office that's taken has its
-  report, in order. It "didn't reply" just when it's `down` or `slow`, and `repair` leaves it up to
-  date if it's `up`.
+- Neither `compare` nor `repair` takes a version. While an edit is in progress, both are refused and
+  send nothing.
+- An office only changes in these commands if the report says "is repaired" or "now matches".
+- With a majority to read from and no edit in progress, `compare [OFFICE]` and `repair [OFFICE]`
+  report on the named office, or else on each in order. An office "didn't reply" just when it's
+  `down` or `slow`, and `repair` leaves one that's `up` up to date.
 
 **Repairs from one other office.** See `is_true_copy` in src/transcript.stet.
 
 - An office that's reported to match another holds exactly the same entries, wordings and gaps, with
   the same versions. After any other report, it holds what it did before.
 - No other office changes.
-- The report is the one that the table above gives. So an office that's `up` takes the copy just
-  when that would lower no version, with or without a majority.
+- The report is the one that the table above gives. So if the other office replies, one that's `up`
+  ends up matching it, with or without a majority, unless it has something newer.
 - What's said above of answers, versions and an edit in progress holds for these repairs too.
 
 **Finishing.** See src/finishing.stet and `Simulation.settle`.
@@ -188,12 +190,15 @@ has to be said of each command.
 - A valid script that has been read is played. Its commands are run once each and in order, each on
   the library that the one before it left, and each is followed by its own report.
 - The first line of a lookup's or a listing's report states a right answer, or else "no answer".
-- An edit's report has its own number and name. It's refused just when another is in progress, and
-  called complete only if it is. The offices that it then names are a majority, and all stored it.
+- An edit is refused just when another is in progress. Otherwise its report gives its number and
+  name, and calls it complete only if it is. The offices that it then names are a majority, and all
+  stored it.
 - An edit only completes in the command that makes it or that changes a link, which then says so.
 
-**Outages.** No message reaches or leaves an office that's `down` or `slow`, and no write reaches
-one that's `read-only`. A slow link keeps what it holds, and lets it all go when the link changes.
+**Outages.** The network carries no message to or from an office that's `down` or `slow`, and no
+write to one that's `read-only`. A slow link keeps what it holds, and lets it all go when the link
+changes. That no message bypasses the network is only tested, and so is that a read says "no answer"
+whenever a majority can't be reached.
 
 **The summary.** The network counts each message as it delivers, repeats or loses it, and nothing
 else that it does changes those counts. The last line of a transcript states them as the last
@@ -210,6 +215,7 @@ messages.
 - That a comparison or a repair sends each request just once when nothing is lost, and that mending
   a link doesn't finish a repair that failed.
 - That an office is only said to differ in its gaps when it does.
+- That `compare` never says that an office "is repaired".
 - The rest of a transcript: the tables of votes and of differences, `show`, the ends of a deletion's
   gap, "already absent", what follows "no answer:" or "in progress:", and the closing reminder of an
   edit in progress.
