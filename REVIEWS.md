@@ -1,5 +1,61 @@
 # Reviews
 
+## 2027-01-07, at 820430f
+
+**One bug found, of speed.** I saw no wrong answer, lost data or panic.
+
+### Bug: refusing edits takes minutes behind a half-done deletion
+**Input.** A library of the size that README.md speaks of is being retired. Tokyo misses the first
+half of the deletions and comes back `read-only`, and then London goes down. This prints the script:
+
+    n = 100_000
+    names = [f"c{i:06}" for i in range(n)]
+    for c in names: print("add", c, "The client bears all losses.")
+    print("down tokyo")
+    for i, c in enumerate(reversed(names)):
+        if i == n // 2: print("read-only tokyo\ndown london")
+        print("delete", c)
+
+**The right answer** is a transcript in a second or so. `delete c049999` stays in progress, and the
+49,999 deletions after it are refused. NOTES.md says that a refused edit is just dropped, so it
+should cost no more than any other refusal. These variants of the script each take under 1 s:
+
+- `up tokyo` in place of `read-only tokyo`, so that every deletion is carried out.
+- Tokyo left down, which gives as many refusals.
+- `compare` in place of each refused `delete`, which prints the same `refused:` lines.
+
+**What it did.** It ended as it should, but took **9 min 19 s**. With `n` at 10,000 it took 2 to
+4 s, at 20,000 it took 7 to 16 s, and at 40,000 about 70 s. A refused `add` is slow in the same way.
+This isn't point 5 of the review below: there are just three offices, and a refusal prints one line.
+
+### What I tried
+- 12,000 random scripts with 1 to 7 offices, half of them with up to 90% of messages lost, and with
+  wide, right-to-left and keyword-like names. I checked what the last review doesn't list: each
+  command's message counts when nothing is lost or repeated, "already absent", a deletion's votes
+  and confirmations, what follows "in progress:" and "no answer:", the closing reminder, and the
+  alignment of tables.
+- Which error comes first, UTF-16, NUL, names that aren't NFC, and the limits of each option.
+- A script reached through a link or a pipe, one that arrives split inside a character or a CR LF,
+  one that's cut short, and output that's appended to its own script.
+- Size: releasing 100,000 held writes, repairing 200 offices, sweeping 50,000 ghosts in one deletion
+  and a million lookups each take under 2 s. 1,000 or 2,000 repeated repairs take about 4 s.
+
+As the issue asked, I didn't check README.md's "What's proved" again.
+
+### For the owner to decide
+I saw each of these. None breaks a rule in README.md or NOTES.md.
+
+1. **A script that's cut short can retire the wrong clause.** The last line needs no line ending, so
+   `delete fee-late`, cut after `fee`, retires `fee` and exits with 0. Should that get a warning?
+2. **A name of two words is taken without warning.** `add late fee Pay.` makes a clause `late`, or
+   replaces its wording with `fee Pay.`
+3. **Curly and straight apostrophes make different names.** After `add client’s x`,
+   `delete client's` says "already absent" and leaves the clause live. This is point 1 below, but a
+   word processor makes the change unasked.
+4. **Long wordings make reads of their neighbors costly.** Listing past 20,000 ghosts between two
+   10 KB wordings takes 800 MB of memory, against 35 MB with short wordings. 20,000 lookups next to
+   a 1 MB wording take 16 s.
+
 ## 2027-01-07, at c73567c
 
 **No bug found.**
