@@ -511,3 +511,28 @@ test "a repair from another office takes two known ones that differ" with scenar
   )
   expect_refusal("repair tokyo to paris\n", "line 1: expected `repair [OFFICE [from OTHER]]`")
 }
+
+test "a comment after the offices stops the run" with scenarios {
+  expect_refusal(
+    "offices london paris tokyo # the three main ones\ndown paris\ndown tokyo\nadd fee Pay.\n",
+    "line 1: an office's name can't contain #",
+  )
+  expect_refusal(
+    "# Our offices\noffices london paris tokyo# london is the head office\nlist\n",
+    "line 2: an office's name can't contain #",
+  )
+}
+
+test "a clause's name and its wording may contain #" with scenarios {
+  output = """
+    > add #4 Pay invoice # 12.
+    v1 (add #4) is complete: london confirmed the entry
+    > lookup #4
+    #4 is live at v1: Pay invoice # 12.
+                london
+      #4  live  entry v1
+
+    messages: 4 delivered, 0 repeated, 0 lost, 0 still held
+    """
+  expect_transcript(output, first_line: "offices london")
+}
