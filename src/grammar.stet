@@ -29,6 +29,9 @@ pub spec fn is_name(word: Str) -> Bool {
   (every c in word.chars { is_name_char(c) }) and word == unicode.nfc_spec(word)
 }
 
+// Every word after `offices` names one, so this leaves no way to start a comment on that line.
+pub spec fn is_office_name(word: Str) -> Bool { is_name(word) and not word.has('#') }
+
 spec fn has_valid_name(command: Command, offices: [Text]) -> Bool {
   match command {
     :change(:add(name, _)) | :change(:delete(name)) | :ask(:lookup(name)) => is_name(name)
@@ -95,7 +98,7 @@ pub spec fn spells_script(commands: [[[u8]]], script: Script) -> Bool {
   has_offices
     and script.offices.size > 0
     and are_distinct(script.offices)
-    and (every office in script.offices { is_name(office) })
+    and (every office in script.offices { is_office_name(office) })
     and script.steps.size == commands.size - first
     and every at, step in script.steps { spells_step(commands[first + at], step, script.offices) }
 }

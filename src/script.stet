@@ -3,8 +3,8 @@ import unicode
 import ./checkup { Goal }
 import ./editor { Edit }
 import ./grammar {
-  are_distinct, are_unbroken, commands_in, is_name, is_name_char, is_unbroken, spells,
-  spells_script,
+  are_distinct, are_unbroken, commands_in, is_name, is_name_char, is_office_name, is_unbroken,
+  spells, spells_script,
 }
 import ./messages { OfficeId }
 import ./network { Link }
@@ -122,7 +122,7 @@ fn Script.add_line(edit self, words: [Text], is_first: Bool) {
 
 fn parse_offices(names: [Text]) -> List<Text> {
   claim succeeds
-    == (names.size > 0 and are_distinct(names) and every name in names { is_name(name) })
+    == (names.size > 0 and are_distinct(names) and every name in names { is_office_name(name) })
   claim if succeeds { result == names }
 
   if names.is_empty() { fail Problem.usage("offices NAME...") }

@@ -78,6 +78,14 @@ test "an office may be called from" {
   expect command_of("offices a from\nrepair a from from") == :repair_from(0, 1)
 }
 
+test "no word of a comment becomes an office, wherever the comment starts" (comment: Text) {
+  line = "offices oslo rome"
+  for at in 0..=line.size {
+    script = parse("{line[..at]}#{comment.replace("\n", " ")} {line[at..]}") catch _ { continue }
+    expect at == 0 and script.offices == default_offices
+  }
+}
+
 // Every place where a script has a name.
 const naming_lines: List<Text> = [
   "offices NAME b",

@@ -1,5 +1,5 @@
 // Why the parser accepts every valid script, though it looks at one line at a time.
-import ../grammar { commands_in, is_name, spells, spells_script }
+import ../grammar { commands_in, is_office_name, spells, spells_script }
 import ../script { Command, Script }
 
 pub proof fn later_lines_only_add(lines: [Str], count: Int) {
@@ -12,7 +12,7 @@ pub proof fn later_lines_only_add(lines: [Str], count: Int) {
 pub spec fn can_follow(words: [[u8]], is_first: Bool, offices: [Text]) -> Bool {
   if words.size > 0 and words[0] == "offices" {
     is_first and words.size > 1 and every j in 1..words.size {
-      is_name(words[j]) and every i in 1..j { words[i] != words[j] }
+      is_office_name(words[j]) and every i in 1..j { words[i] != words[j] }
     }
   } else {
     any command: Command { spells(words, command, offices) }
