@@ -31,12 +31,15 @@
 14. A comparison names exactly the clauses on which the office differs.
 15. An office that's reported to match another holds exactly what that one does.
 16. A repair changes no office but the one that's being repaired.
+17. No word of a `#` comment ever becomes an office.
 
 ## Other rules
 - A name is one word. Names are compared byte by byte, so case matters and `Z` comes before `a`.
 - A name that README.md's rules don't allow is refused, and never repaired. That error comes ahead
   of a wrong number of words or an unknown office. The names in `offices` are checked from the left,
   and so are the two around `from`. An unknown office comes ahead of the same office twice.
+- In `offices`, each name is held to those rules before it's refused for a `#`. In other commands,
+  an office's name with a `#` is just unknown.
 - A line ends with LF or CR LF. Any other line break is refused, ahead of any other mistake on its
   line. Only spaces and tabs separate words.
 - A clause may be called `(end)` or `>`.

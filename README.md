@@ -100,6 +100,8 @@ The name of a clause or an office is a mistake in the script unless:
   this, as in `U+00A0`.
 - It's in Unicode's composed form, NFC, so `é` has to be one character.
 
+An office's name can't contain `#` either. A clause's name and its wording can.
+
 Names are compared byte by byte. **Letters that look alike, such as a Latin and a Cyrillic `e`,
 still make different names,** so deleting one leaves the other live. **Symbols that are drawn blank,
 such as U+2800 and U+1D159, are allowed too,** so `delete fee` with one after the name says "already
@@ -187,6 +189,7 @@ has to be said of each command.
 - Each line is read as the command that it spells, with its name unchanged. Every valid script is
   accepted, and no other. That includes the rules above on names and on line breaks, taking Stet's
   tables of Unicode 17.0 as given.
+- No `offices` line with a `#` in any of its words is accepted, so no comment becomes an office.
 - A valid script that has been read is played. Its commands are run once each and in order, each on
   the library that the one before it left, and each is followed by its own report.
 - The first line of a lookup's or a listing's report states a right answer, or else "no answer".

@@ -35,6 +35,7 @@ pub type Problem =
   | usage(Text)
   | unknown_office(Text)
   | repeated_office(Text)
+  | hash_in_office
   | own_source(Text)
   | late_offices
   | char_in_name(Char)
@@ -51,6 +52,7 @@ pub fn Invalid.message(self) -> Text {
     :usage(form) => "expected `{form}`"
     :unknown_office(name) => "there's no office called {name}"
     :repeated_office(name) => "two offices are called {name}"
+    :hash_in_office => "an office's name can't contain #"
     :own_source(name) => "{name} can't be repaired from itself"
     :late_offices => "`offices` can only be the first command"
     :char_in_name(c) => "a name can't contain {code_point(c)}"
@@ -128,6 +130,7 @@ fn parse_offices(names: [Text]) -> List<Text> {
   if names.is_empty() { fail Problem.usage("offices NAME...") }
   for at, name in names {
     check_name(name)
+    if name.has('#') { fail Problem.hash_in_office }
     if names[..at].has(name) { fail Problem.repeated_office(name) }
   }
 

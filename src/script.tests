@@ -52,6 +52,12 @@ test complaint {
   "add fee\u{a0}Pay."            => "line 1: a name can't contain U+00A0"
   "add notice 30\u{c}days\rlist" => break_complaint(1, "U+000C")
   "offices a b a"                => "line 1: two offices are called a"
+  "offices a#b"                  => "line 1: an office's name can't contain #"
+  "offices a # a \u{a0}"         => "line 1: an office's name can't contain #"
+  "offices a a #"                => "line 1: two offices are called a"
+  "offices #\u{a0}"              => "line 1: a name can't contain U+00A0"
+  "down paris#"                  => "line 1: there's no office called paris#"
+  "repair tokyo from #"          => "line 1: there's no office called #"
   "list\noffices a"              => "line 2: `offices` can only be the first command"
   "offices a\noffices b"         => "line 2: `offices` can only be the first command"
 }
@@ -117,6 +123,7 @@ test "a name is held to the same rules in every command" {
     ("a\u{e0001}\u{ad}", "a name can't contain U+E0001"),
     ("e\u{301}\u{fe0f}", "a name can't contain U+FE0F"),
     ("e\u{301}", "the name e\u{301} isn't in Unicode's composed form (NFC)"),
+    ("#e\u{301}", "the name #e\u{301} isn't in Unicode's composed form (NFC)"),
     ("\u{212b}", "the name \u{212b} isn't in Unicode's composed form (NFC)"),
     ("q\u{307}\u{323}", "the name q\u{307}\u{323} isn't in Unicode's composed form (NFC)"),
   )

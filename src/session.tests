@@ -595,10 +595,11 @@ test "a deleted name can't reappear in a table as another that differs by a dire
   ) fails script.Invalid { line_number: 3, problem: :char_in_name('\u{200e}') }
 }
 
-// The words of a transcript in which one name is an office, a clause, a wording and a gap's end.
-fn words_about(name: Str) -> List<Text> {
+// The words of a transcript at one office, in which one name is a clause, a wording and a gap's
+// end.
+fn words_about(office: Str, name: Str) -> List<Text> {
   commands = [
-    "offices {name}",
+    "offices {office}",
     "add {name} {name}",
     "lookup {name}",
     "list",
@@ -610,7 +611,10 @@ fn words_about(name: Str) -> List<Text> {
 
 // Apart from padding, a transcript depends on a name only by printing it, exactly as it was typed.
 fn check_spelling(name: Str) {
-  expect words_about(name) == words_about("NAME").map(word => word.replace("NAME", name))
+  office = name.replace("#", "-")  // An office's name can't have a #.
+  expect words_about(office, name) == words_about("OFFICE", "NAME").map(word => {
+    if word == "OFFICE" { office } else { word.replace("NAME", name) }
+  })
 }
 
 fn is_accepted(name: Str) -> Bool {
