@@ -536,3 +536,32 @@ test "a clause's name and its wording may contain #" with scenarios {
     """
   expect_transcript(output, first_line: "offices london")
 }
+
+test "edits are refused behind a deletion that has passed a ghost" with scenarios {
+  output = """
+    > down london
+    > add b Pay.
+    v1 (add b) is complete: paris and tokyo confirmed the entry
+    > up london
+    > down tokyo
+    > delete b
+    v2 (delete b) is complete: london and paris confirmed a gap from the start to the end
+    the votes before it wrote:
+                     london  paris     tokyo
+      (start)        gap v0  gap v0    -
+      b        live  gap v0  entry v1  -
+      (end)          gap v0  gap v0    -
+    > read-only tokyo
+    > down london
+    > delete a
+    v3 (delete a) is in progress: paris confirmed a gap from the start to the end
+    > delete b
+    refused: v3 (delete a) is still in progress
+    > add c Write.
+    refused: v3 (delete a) is still in progress
+
+    v3 (delete a) is in progress: paris confirmed a gap from the start to the end
+    messages: 34 delivered, 0 repeated, 10 lost, 0 still held
+    """
+  expect_transcript(output)
+}
