@@ -32,6 +32,7 @@
 15. An office that's reported to match another holds exactly what that one does.
 16. A repair changes no office but the one that's being repaired.
 17. No word of a `#` comment ever becomes an office.
+18. A refusal costs the same however much work the edit in progress has done.
 
 ## Other rules
 - A name is one word. Names are compared byte by byte, so case matters and `Z` comes before `a`.

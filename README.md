@@ -183,6 +183,9 @@ simulated network, and that no node loses what it has stored.
 - The simulation only says "no answer" if no majority can be read from, and only leaves an edit in
   progress if no majority is `up`. Even then, the edit first goes as far as the links allow.
 
+**Refusals.** The editor takes a fixed number of steps to refuse an edit, however much work the one
+in progress has done. See `Cluster.begin_edit`. The speed of the whole command is only tested.
+
 **Scripts and transcripts.** src/grammar.stet says what a script means, and src/transcript.stet what
 has to be said of each command.
 
@@ -228,6 +231,7 @@ messages.
   exactly as typed on every line. Both are tried on every character of Unicode.
 - Which mistake in a script is reported, and its line number.
 - That a slow office's backlog doesn't grow with retries, or slow other commands down.
+- That refused commands stay quick behind a deletion that has passed 50,000 ghosts.
 
 src/session.tests plays generated scripts with up to seven offices, and checks each transcript
 against a plain map and against `show`. Other tests run the editor, three readers and repairs

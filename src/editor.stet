@@ -37,7 +37,7 @@ pub type Job {
     }
   }
 
-// A job grows with each ghost that it passes. With this line, copying one by accident won't compile.
+// A job grows with each ghost that it passes, so it mustn't be copied by accident.
 Job is EditedInPlace
 
 pub type Editor {
@@ -52,7 +52,7 @@ pub type Editor {
 // What a reply led to. After `next_stage` there are new requests to send.
 pub type Progress = waiting | next_stage | complete(Job)
 
-pub data Busy { in_progress: Job }
+pub data Busy {}
 
 pub fn Edit.name(self) -> Name {
   match self {
@@ -131,7 +131,7 @@ pub fn Editor.begin(edit self, change: Edit) {
 
   claim if succeeds { @job?.version == @completed + 1 }
 
-  if @job is some(in_progress) { fail Busy { in_progress } }
+  if @job is not none { fail Busy {} }
 
   version = one_more(@completed)
   stage = match change {

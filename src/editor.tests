@@ -26,7 +26,7 @@ fn Firm.names_at(self, office: OfficeId) -> List<Name> {
 test "an edit is complete only when a majority has stored it, and the next has to wait" {
   var firm = Firm {}
   expect firm.make(:add("m", "x"), [0]) is none
-  expect firm.editor.begin(:delete("m")) fails Busy { .. }
+  expect firm.editor.begin(:delete("m")) fails Busy {}
   expect firm.carry_on([2])?.version == 1
   expect firm.editor.completed == 1 and firm.editor.requests().is_empty()
 }

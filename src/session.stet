@@ -59,6 +59,7 @@ pub fn play<E>(script: Script, faults: Faults, write: fn([u8]) fails E) {
 
   var simulation = Simulation.new(script.offices.size, faults)
   for step in script.steps {
+    // allow(lost-edit): this is the only simulation, and it ends with the run.
     print(["> {step.text}"] + run(edit simulation, step.command, script.offices), write)
   }
 
@@ -73,8 +74,8 @@ fn run(edit simulation: Simulation, command: Command, offices: [Text]) -> List<T
 
   match command {
     :change(change) => {
-      completed = simulation.make_edit(change) catch busy {
-        return [report.of_refusal(busy.in_progress)]
+      completed = simulation.make_edit(change) catch _ {
+        return [report.of_refusal(simulation.cluster.editor.job else never)]
       }
 
       edit_status(completed, simulation, offices)

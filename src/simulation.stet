@@ -72,7 +72,6 @@ pub fn Simulation.make_edit(edit self, change: Edit) -> Job? {
   claim fails == (old @cluster.editor.job is not none)
   claim @edits() == if fails { (old self).edits() } else { (old self).edits() + [change] }
   claim if succeeds and result is some(job) { @cluster.has_completed(job) }
-  claim if fails busy { busy.in_progress == old @cluster.editor.job }
   claim if succeeds { (result is none) == (@cluster.editor.job is not none) }
   claim if succeeds and can_write(@network.links) { result is not none }
   claim @network.links == old @network.links
