@@ -565,3 +565,75 @@ test "edits are refused behind a deletion that has passed a ghost" with scenario
     """
   expect_transcript(output)
 }
+
+test "a repair from an office that lacks an edit says so, even to a read-only one" with scenarios {
+  output = """
+    > down paris
+    > add fee Pay.
+    v1 (add fee) is complete: london and tokyo confirmed the entry
+    > up paris
+    > repair tokyo from paris
+    tokyo has something newer than paris
+    > read-only tokyo
+    > repair tokyo from paris
+    tokyo has something newer than paris
+    > read-only paris
+    > repair paris from tokyo
+    paris didn't confirm the repair
+    > down tokyo
+    > repair tokyo from paris
+    tokyo didn't reply
+
+    messages: 20 delivered, 0 repeated, 4 lost, 0 still held
+    """
+  expect_transcript(output)
+}
+
+test "each of two offices may have something newer than the other" with scenarios {
+  output = """
+    > down paris
+    > add fee Pay.
+    v1 (add fee) is complete: london and tokyo confirmed the entry
+    > up paris
+    > down tokyo
+    > add notice Write.
+    v2 (add notice) is complete: london and paris confirmed the entry
+    > up tokyo
+    > repair tokyo from paris
+    tokyo has something newer than paris
+    > repair paris from tokyo
+    paris has something newer than tokyo
+    > show
+      london  up  (v0) fee:v1 (v0) notice:v2 (v0)
+      paris   up  (v0) notice:v2 (v0)
+      tokyo   up  (v0) fee:v1 (v0)
+    > repair tokyo from london
+    tokyo now matches london
+
+    messages: 26 delivered, 0 repeated, 2 lost, 0 still held
+    """
+  expect_transcript(output)
+}
+
+test "a newer gap is something newer too" with scenarios {
+  output = """
+    > down paris
+    > delete fee
+    v1 (delete fee) is complete: london and tokyo confirmed a gap from the start to the end
+    the votes before it wrote:
+                 london  paris  tokyo
+      (start)    gap v0  -      gap v0
+      (end)      gap v0  -      gap v0
+    fee was already absent
+    > up paris
+    > repair tokyo from paris
+    tokyo has something newer than paris
+    > repair paris from tokyo
+    paris now matches tokyo
+    > repair tokyo from paris
+    tokyo already matches paris
+
+    messages: 28 delivered, 0 repeated, 3 lost, 0 still held
+    """
+  expect_transcript(output)
+}
