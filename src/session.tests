@@ -330,9 +330,8 @@ fn Model.repair_from(edit self, office: Text, source: Text) -> Text {
   if not @readable().has(source) { return "{source} didn't reply" }
   if not @readable().has(office) { return "{office} didn't reply" }
   if @directories[office] == @directories[source] { return "{office} already matches {source}" }
-  if not @writable().has(office) or @has_newer(office, source) {
-    return "{office} didn't confirm the repair"
-  }
+  if @has_newer(office, source) { return "{office} has something newer than {source}" }
+  if not @writable().has(office) { return "{office} didn't confirm the repair" }
 
   @directories[office] = @directories[source]
   "{office} now matches {source}"
@@ -562,13 +561,32 @@ test "a repair from another office undoes no edit, on any network" (faults: Faul
   later = each("", "down tokyo\nadd venue Here.\nup tokyo\n")
   text = "{edits}\nup paris\n{later}down london\nrepair tokyo from paris\nlookup fee"
   expect transcript(text, faults)
-    .contains("\ntokyo didn't confirm the repair\n> lookup fee\nfee is {answer}\n")
+    .contains("\ntokyo has something newer than paris\n> lookup fee\nfee is {answer}\n")
+}
+
+test "mending the link cures any repair that wasn't confirmed, and none that has something newer" (
+  faults: Faults,
+  edits: [(u8, Bool, u8); 3],
+) {
+  var text = ""
+  for (name, is_deletion, missed_by) in edits {
+    office = pick(["london", "paris", "tokyo"], missed_by)
+    line = line_for(if is_deletion { :delete(name) } else { :add(name) }, 0, [])
+    text.add("down {office}\n{line}\nup {office}\n")
+  }
+
+  text.add("read-only tokyo\nrepair tokyo from paris\nup tokyo\nrepair tokyo from paris")
+  output = transcript(text, faults)
+  [first, second] =
+    output.lines().filter(line => line.starts_with("tokyo ")) else panic("two reports")
+  expect second
+    == if first == "tokyo didn't confirm the repair" { "tokyo now matches paris" } else { first }
 }
 
 test "a retired clause is only copied to an office that missed its deletion too" {
   start = "offices a b c d e\ndown e\nadd fee Old.\ndown d\ndelete fee\nup d\nup e\n"
   output = transcript("{start}repair e from d\nrepair a from d\ndown b\ndown c\nlookup fee")
-  expect output.contains("\ne now matches d\n> repair a from d\na didn't confirm the repair\n")
+  expect output.contains("\ne now matches d\n> repair a from d\na has something newer than d\n")
   expect output.contains("\nfee is absent at v2\n")
 }
 

@@ -177,10 +177,12 @@ pub spec fn is_true_copy(
       line == name + " didn't reply" and now == held
     } else if held == offered {
       line == name + " already matches " + source_name and now == offered
-    } else if links.get(office) == :up and not would_lower(offered, held) {
-      line == name + " now matches " + source_name and now == offered
-    } else {
+    } else if would_lower(offered, held) {
+      line == name + " has something newer than " + source_name and now == held
+    } else if links.get(office) == :read_only {
       line == name + " didn't confirm the repair" and now == held
+    } else {
+      line == name + " now matches " + source_name and now == offered
     }
 }
 
