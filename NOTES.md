@@ -1,11 +1,7 @@
 # Notes
 
 ## Open questions about the spec
-- **What should `repair tokyo from paris` do when Tokyo has something newer than Paris?** The ticket
-  says to copy, but that lowers a version, against rule 13. If only Tokyo and London stored a
-  deletion, Tokyo and Paris would then be a majority that brings the clause back. So if the copy has
-  an older version of any name, live or absent, Tokyo doesn't take it, and the report is
-  `tokyo didn't confirm the repair`. Should that have a report of its own, or merge the two?
+None.
 
 ## Rules that must always hold
 1. Once a clause's deletion is complete, no lookup finds it until it's added again, whichever
@@ -33,6 +29,8 @@
 16. A repair changes no office but the one that's being repaired.
 17. No word of a `#` comment ever becomes an office.
 18. A refusal costs the same however much work the edit in progress has done.
+19. A repair from another office says "has something newer" exactly when both replied and the copy
+    would lower a version, and then no office changes.
 
 ## Other rules
 - A name is one word. Names are compared byte by byte, so case matters and `Z` comes before `a`.

@@ -62,12 +62,14 @@ in progress. Otherwise the report is the first of these that applies:
 | `paris didn't reply` | Paris is `down` or `slow`. |
 | `tokyo didn't reply` | Tokyo is. |
 | `tokyo already matches paris` | They held the same. |
-| `tokyo didn't confirm the repair` | Tokyo is `read-only`, or has something newer than Paris. |
+| `tokyo has something newer than paris` | Tokyo has a newer version of some name, live or absent. |
+| `tokyo didn't confirm the repair` | Tokyo is `read-only`. |
 | `tokyo now matches paris` | The copy was made. |
 
 **An office never takes a copy that has an older version of any name, live or absent,** since that
 could undo a completed edit. If each office has something that the other lacks, neither can be
-repaired from the other. Use `repair tokyo`, or a third office that has it all.
+repaired from the other, and they aren't merged. Use `repair tokyo`, or a third office that has it
+all.
 
 ## Scripts
 

@@ -47,7 +47,7 @@ pub fn check_office(
 }
 
 // How a repair from another office ended.
-pub type Copying = no_reply(OfficeId) | already_matches | now_matches | unconfirmed
+pub type Copying = no_reply(OfficeId) | already_matches | has_newer | now_matches | unconfirmed
 
 // The write is sent even if the source is behind, since it's for the office to refuse it.
 pub fn copy_office(edit simulation: Simulation, office: OfficeId, source: OfficeId) -> Copying {
@@ -60,5 +60,8 @@ pub fn copy_office(edit simulation: Simulation, office: OfficeId, source: Office
   if held == directory { return :already_matches }
 
   offered = Snapshot { version: simulation.cluster.editor.completed, directory }
-  if simulation.repair(office, offered) { :now_matches } else { :unconfirmed }
+  if simulation.repair(office, offered) { return :now_matches }
+
+  // A read-only office never sees the write, so the reason has to come from what it said it held.
+  if offered.directory.is_older_anywhere(held) { :has_newer } else { :unconfirmed }
 }

@@ -111,6 +111,7 @@ pub fn of_copying(copying: Copying, office: OfficeId, source: OfficeId, offices:
   match copying {
     :no_reply(silent) => "{offices[silent]} didn't reply"
     :already_matches => "{offices[office]} already matches {offices[source]}"
+    :has_newer => "{offices[office]} has something newer than {offices[source]}"
     :now_matches => "{offices[office]} now matches {offices[source]}"
     :unconfirmed => "{offices[office]} didn't confirm the repair"
   }

@@ -50,7 +50,7 @@ for faults in [[], ["--seed", "7", "--loss", "30", "--repeats", "30"]]:
     assert [report for line, report in zip(lines, lines[1:]) if line.startswith("> repair")] == [
         "tokyo now matches paris",
         "tokyo already matches paris",
-        "tokyo didn't confirm the repair",
+        "tokyo has something newer than paris",
         "paris now matches tokyo",
     ], faults
 
