@@ -6,24 +6,30 @@ import subprocess
 names = [f"c{number:05}" for number in range(20_000)]
 
 
-def peak_memory(script):
+def peak_memory(script, faults):
     with open("script", "w") as file:
         file.write("\n".join(script))
-    process = subprocess.Popen([os.environ["PROGRAM"], "script"], stdout=subprocess.DEVNULL)
-    _, status, usage = os.wait4(process.pid, 0)
+    run = subprocess.Popen([os.environ["PROGRAM"], "script", *faults], stdout=subprocess.DEVNULL)
+    _, status, usage = os.wait4(run.pid, 0)
     assert status == 0, script[-1]
     return usage.ru_maxrss
 
 
-def check(outage, commands):
-    rest = [f"add {name} x" for name in names] + [outage]
+def check(outage, commands, faults=()):
+    rest = [f"add {name} x" for name in names] + ["repair", outage]
     rest += [f"delete {name}" for name in reversed(names)] + commands
     short, long = (
-        peak_memory([f"add a {wording}", f"add z {wording}"] + rest)
+        peak_memory([f"add a {wording}", f"add z {wording}"] + rest, faults)
         for wording in ["x", "x" * 10_000]
     )
-    assert long < 1.2 * short, f"{outage}, {commands}: {long} against {short}"
+    assert long < 1.2 * short, f"{outage}, {commands}, {faults}: {long} against {short}"
 
 
-for command in ["list", "compare", "repair", "delete b"]:
+# A slow link holds every deletion's write, each of which has the two neighbors.
+check("slow tokyo", [])
+
+for command in ["list", "compare", "repair", "delete b", "delete y", "repair tokyo from paris"]:
     check("down tokyo", ["up tokyo", "down london", command])
+
+    # Here a deletion is left half done, and a repair isn't taken.
+    check("read-only tokyo", ["down london", command], ["--loss", "30", "--repeats", "30"])
