@@ -55,6 +55,7 @@ None.
 - An outage destroys nothing that's stored, at an office or at the editor.
 - No office is repaired unasked. One that comes back keeps its ghosts until it's repaired, or stores
   a later gap that covers them.
+- Passing ghosts takes about as much memory between long wordings as between short ones.
 - A repair is all or nothing. It isn't an edit, and takes no version.
 - While an edit is in progress, `compare` and `repair` give one `refused:` line, and send nothing.
 - Without `from`, each sends what one `list` would. If no majority can be read, it gives the one

@@ -234,6 +234,7 @@ messages.
 - Which mistake in a script is reported, and its line number.
 - That a slow office's backlog doesn't grow with retries, or slow other commands down.
 - That refused commands stay quick behind a deletion that has passed 50,000 ghosts.
+- That passing ghosts takes about as much memory between long wordings as between short ones.
 
 src/session.tests plays generated scripts with up to seven offices, and checks each transcript
 against a plain map and against `show`. Other tests run the editor, three readers and repairs

@@ -75,7 +75,7 @@ fn Trial.judge(edit self, id: ReaderId, query: Query, answer: Answer) {
   overlapped = @libraries[(@completed_at_start.swap_remove(id) else panic("answered twice"))..]
   match (query, answer) {
     (:lookup(name), :clause(vote)) => {
-      expect overlapped.any(library => library.get(name) == vote.wording)
+      expect overlapped.any(library => library.get(name) == vote.wording?.value)
     }
     (:listing, :names(listed)) => {
       expect listed == names.filter(name => listed.has(name))

@@ -4,11 +4,14 @@ import ./directory { Entry, Gap, Version }
 fn directory_of(gap_version: Version, entries: [(Str, Version)]) -> Directory {
   var directory = Directory.new()
   directory.widen(Gap { below: none, version: gap_version, above: none })
-  for (name, version) in entries { directory.store(Entry { name, wording: "x", version }) }
+  for (name, version) in entries {
+    directory.store(Entry { name, wording: Frozen.of("x"), version })
+  }
+
   directory
 }
 
-fn entry(version: Version) -> Vote { Vote { version, wording: "x" } }
+fn entry(version: Version) -> Vote { Vote { version, wording: Frozen.of("x") } }
 fn gap(version: Version) -> Vote { Vote { version, wording: none } }
 
 test "an office with the same entries and gaps is up to date" {

@@ -8,10 +8,14 @@ pub type Name = Text
 // Edits are numbered from 1, and write their number as the version. The empty library is version 0.
 pub type Version = Size
 
-pub data Entry { name: Name, wording: Text, version: Version }
+// A search keeps every reply, and each has the entries at its gap's ends. So a wording is shared,
+// and copying an entry or a vote doesn't copy its text.
+pub type Wording = Frozen<Text>
+
+pub data Entry { name: Name, wording: Wording, version: Version }
 
 // What one office says about one name. With no wording, it says that the clause is absent.
-pub data Vote { version: Version, wording: Text? }
+pub data Vote { version: Version, wording: Wording? }
 
 // A point between names, which lies in exactly one gap of any directory.
 pub type Place = start | before(Name) | after(Name)

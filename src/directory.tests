@@ -1,4 +1,6 @@
-fn entry_of(name: Str, version: Version) -> Entry { Entry { name, wording: "on {name}", version } }
+fn entry_of(name: Str, version: Version) -> Entry {
+  Entry { name, wording: Frozen.of("on {name}"), version }
+}
 
 fn Directory.with_entries(names: [Str]) -> Directory {
   var directory = Directory.new()
@@ -24,9 +26,9 @@ test "the places before and after an entry are in different gaps" {
 test "a gap speaks for its ends and what's between them" {
   gap = Gap { below: entry_of("c", 1), version: 7, above: entry_of("m", 2) }
   expect gap.vote("b") is none and gap.vote("n") is none
-  expect gap.vote("c") == Vote { version: 1, wording: "on c" }
+  expect gap.vote("c") == Vote { version: 1, wording: Frozen.of("on c") }
   expect gap.vote("d") == Vote { version: 7, wording: none }
-  expect gap.vote("m") == Vote { version: 2, wording: "on m" }
+  expect gap.vote("m") == Vote { version: 2, wording: Frozen.of("on m") }
 }
 
 test "widening removes what's inside, and adds an end that was missing" {
@@ -65,7 +67,7 @@ test "a directory agrees with a table that has a vote for every name" (changes: 
     }
 
     for letter in stored {
-      model[letter] = Vote { version, wording: "on {letter.name}" }
+      model[letter] = Vote { version, wording: Frozen.of("on {letter.name}") }
     }
 
     for letter, vote in model {

@@ -135,7 +135,8 @@ pub fn Editor.begin(edit self, change: Edit) {
 
   version = one_more(@completed)
   stage = match change {
-    :add(name, wording) => start_writing(:entry(Entry { name, wording, version }), @office_count)
+    :add(name, wording) =>
+      start_writing(:entry(Entry { name, wording: Frozen.of(wording), version }), @office_count)
     :delete(name) => Stage.finding_above(Poll.new(:before(name), :above, @office_count))
   }
 

@@ -56,8 +56,8 @@ test "a gap stops at a live neighbor that an office has never heard of" {
   _ = firm.make(:add("m", "x"), [1, 2])
   _ = firm.make(:delete("m"), [0, 2])
   expect firm.offices[2].directory.entries == [
-    Entry { name: "a", wording: "x", version: 1 },
-    Entry { name: "z", wording: "x", version: 2 },
+    Entry { name: "a", wording: Frozen.of("x"), version: 1 },
+    Entry { name: "z", wording: Frozen.of("x"), version: 2 },
   ]
   expect firm.offices[2].directory.gap_versions == [0, 4, 0]
 }

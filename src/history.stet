@@ -1,15 +1,15 @@
 // What a right answer is, in terms of nothing but the list of edits that the editor has begun. Only
 // claims use this, and it knows nothing of offices, messages or majorities.
 import ./comparison { Difference, Kind }
-import ./directory { Directory, Name, Vote }
+import ./directory { Directory, Name, Vote, Wording }
 import ./editor { Edit }
 import ./reader { Answer, Query }
 
 // A clause's wording after these edits, or none if it's absent.
-pub spec fn wording_in(edits: [Edit], name: Name) -> Text? {
+pub spec fn wording_in(edits: [Edit], name: Name) -> Wording? {
   match edits.last() {
     none => none
-    some(:add(added, wording)) if added == name => wording
+    some(:add(added, wording)) if added == name => Frozen.of(wording)
     some(:delete(deleted)) if deleted == name => none
     else => wording_in(edits[..edits.size - 1], name)
   }
@@ -139,7 +139,7 @@ pub proof fn a_live_clause_is_never_hidden(
   require is_right(edits, completed, :lookup(name), answer)
   require at < completed <= edits.size, edits[at] == :add(name, wording)
   require every i in at + 1..edits.size { edits[i].name() != name }
-  claim answer is :clause(vote) and vote.wording == wording and vote.version == at + 1
+  claim answer is :clause(vote) and vote.wording == Frozen.of(wording) and vote.version == at + 1
 }
 
 // A listing that overlaps no edit gives exactly the live names, in order and once each.

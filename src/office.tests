@@ -2,7 +2,7 @@ import ./directory { Entry, Gap }
 import ./snapshot { Snapshot }
 
 fn addition(version: Version) -> Request {
-  :store(:entry(Entry { name: "m", wording: "x", version }))
+  :store(:entry(Entry { name: "m", wording: Frozen.of("x"), version }))
 }
 
 fn empty_gap(version: Version) -> Gap { Gap { below: none, version, above: none } }
@@ -60,7 +60,7 @@ test "a repair that lacks an edit which the office has stored isn't taken, howev
   var office = Office.new(), directory = Directory.new()
   _ = office.handle(each(addition(1), :store(:gap(empty_gap(1)))))
   before = copy office
-  directory.store(Entry { name: "z", wording: "x", version: 2 })
+  directory.store(Entry { name: "z", wording: Frozen.of("x"), version: 2 })
   expect office.handle(:repair(Snapshot { version: 2, directory })) == :overtaken
   expect office == before
 }

@@ -1,6 +1,8 @@
 import ./directory { Version }
 
-fn entry_of(name: Str, version: Version) -> Entry { Entry { name, wording: "on {name}", version } }
+fn entry_of(name: Str, version: Version) -> Entry {
+  Entry { name, wording: Frozen.of("on {name}"), version }
+}
 
 const whole_gap = Gap { below: none, version: 0, above: none }
 

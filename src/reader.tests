@@ -1,6 +1,8 @@
 import ./directory { Directory, Entry, Version }
 
-fn entry_of(name: Str, version: Version) -> Entry { Entry { name, wording: "on {name}", version } }
+fn entry_of(name: Str, version: Version) -> Entry {
+  Entry { name, wording: Frozen.of("on {name}"), version }
+}
 
 // After adding a, m and z, deleting m and adding q, at a different majority each time.
 fn directories() -> List<Directory> {
@@ -33,7 +35,7 @@ fn ask(query: Query, offices: [Int]) -> Answer? {
 test "every majority gives the same answers" {
   offices = each([0, 1], [0, 2], [2, 1])
   expect ask(:lookup("m"), offices) == :clause(Vote { version: 4, wording: none })
-  expect ask(:lookup("q"), offices) == :clause(Vote { version: 5, wording: "on q" })
+  expect ask(:lookup("q"), offices) == :clause(Vote { version: 5, wording: Frozen.of("on q") })
   expect ask(:lookup("zz"), offices) == :clause(Vote { version: 0, wording: none })
   expect ask(:listing, offices) == :names(["a", "q", "z"])
 }

@@ -51,7 +51,8 @@ fn Model.check_reads(self, edit simulation: Simulation) {
   for letter in Letter.all {
     match simulation.ask(:lookup(letter.name)).answer {
       some(:clause(vote)) => {
-        expect @can_read() and allowed.any(library => library.get(letter.name) == vote.wording)
+        expect @can_read()
+          and allowed.any(library => library.get(letter.name) == vote.wording?.value)
       }
       some(:names(_)) => panic("the wrong kind of answer")
       none => expect not @can_read()
