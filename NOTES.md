@@ -33,7 +33,7 @@ None.
     would lower a version, and then no office changes.
 
 ## Other rules
-- A name is one word. Names are compared byte by byte, so case matters and `Z` comes before `a`.
+- Names are compared byte by byte, so case matters and `Z` comes before `a`.
 - A name that README.md's rules don't allow is refused, and never repaired. That error comes ahead
   of a wrong number of words or an unknown office. The names in `offices` are checked from the left,
   and so are the two around `from`. An unknown office comes ahead of the same office twice.

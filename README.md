@@ -114,6 +114,16 @@ It exits with 0 if the script ran, even if outages left something unanswered, wi
 in the script, 2 for a bad option or an unreadable file, and 3 if output was lost. If it's piped
 into a program that stops reading, such as `head`, it exits with 141.
 
+## Limits
+
+- Only a whole line is a comment. `add fee Pay. # note` puts `# note` in the wording.
+- The last line needs no line ending, so a script that's cut short is run as it stands.
+  `delete fee-late`, cut after `fee`, retires `fee`.
+- A name is one word, so `add late fee Pay.` adds or replaces `late`.
+- Curly and straight apostrophes make different names, and so do `ﬁ` and `fi`.
+- Deletions get slow and their tables long while many offices are `read-only`, and lookups may get
+  slow next to a very long wording.
+
 ## How it works
 
 - **A reader** (src/reader.stet) asks a majority for the gap at a name, with the entries at its

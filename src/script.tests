@@ -10,6 +10,10 @@ test command_of {
   "add Fee In FULL"            => :change(:add("Fee", "In FULL"))
   "delete Fee"                 => :change(:delete("Fee"))
   "lookup Fee"                 => :ask(:lookup("Fee"))
+  "add fee Pay. # note"        => :change(:add("fee", "Pay. # note"))
+  "add late fee Pay."          => :change(:add("late", "fee Pay."))
+  "delete client\u{2019}s"     => :change(:delete("client\u{2019}s"))
+  "delete \u{fb01}ne"          => :change(:delete("\u{fb01}ne"))
   "delete >"                   => :change(:delete(">"))
   "list"                       => :ask(:listing)
   "show"                       => :show
