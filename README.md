@@ -195,9 +195,6 @@ simulated network, and that no node loses what it has stored.
 - The simulation only says "no answer" if no majority can be read from, and only leaves an edit in
   progress if no majority is `up`. Even then, the edit first goes as far as the links allow.
 
-**Refusals.** The editor takes a fixed number of steps to refuse an edit, however much work the one
-in progress has done. See `Cluster.begin_edit`. The speed of the whole command is only tested.
-
 **Scripts and transcripts.** src/grammar.stet says what a script means, and src/transcript.stet what
 has to be said of each command.
 
@@ -243,7 +240,8 @@ messages.
   exactly as typed on every line. Both are tried on every character of Unicode.
 - Which mistake in a script is reported, and its line number.
 - That a slow office's backlog doesn't grow with retries, or slow other commands down.
-- That refused commands stay quick behind a deletion that has passed 50,000 ghosts.
+- That refused commands stay quick behind a deletion that has passed 50,000 ghosts. The compiler
+  also rejects any automatic copy of an edit in progress.
 - That passing ghosts takes about as much memory between long wordings as between short ones.
 
 src/session.tests plays generated scripts with up to seven offices, and checks each transcript

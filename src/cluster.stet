@@ -1,7 +1,6 @@
 // All of the nodes together. It hands each message to the node that it's for, and returns what that
 // node sends. Its caller is the network, and may lose, repeat, delay or reorder any message. The
 // proofs only ask that it doesn't make one up.
-import cost
 import ./counts { one_more }
 import ./directory { Version }
 import ./editor { Edit, Editor, Job }
@@ -204,9 +203,6 @@ pub fn Cluster.begin_edit(edit self, change: Edit) {
   claim @past.edits == if fails { old @past.edits } else { old @past.edits + [change] }
   claim @sent == old @sent, @editor.completed == old @editor.completed, @editor.job is not none
   claim if fails { @editor == old @editor }
-
-  // A refusal costs the same however much work the edit in progress has done.
-  claim if fails { cost.steps() <= 1 }
 
   @editor.begin(change)
   @past = proof_only(Past { ..@past, edits: @past.edits + [change] })

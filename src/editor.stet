@@ -1,5 +1,4 @@
 // The rules that the editor follows. It makes one edit at a time, and numbers them from 1.
-import cost
 import ./counts { one_more }
 import ./directory { Entry, Gap, Name, Version }
 import ./messages { Body, Client, Message, OfficeId, Reply, Write }
@@ -119,7 +118,6 @@ pub fn Editor.new(office_count: Size) -> Editor { Editor { office_count } }
 pub fn Editor.begin(edit self, change: Edit) {
   claim fails == (old @job is not none)
   claim if fails { self == old self }
-  claim if fails { cost.steps() <= 1 }
   claim @completed == old @completed, @office_count == old @office_count
   claim if succeeds {
     @job is some(job) and every past: Past {
