@@ -1,5 +1,5 @@
 // These tests run the real main on a simulated machine.
-import server/scenarios { CommandResult, run_command, start_command }
+import server/scenarios { CommandResult, run_command, start_command, write_file }
 
 const retirement: [u8] = embed "../examples/retirement.txt"
 const retirement_output: [u8] = embed "../examples/retirement.out"
@@ -636,4 +636,181 @@ test "a newer gap is something newer too" with scenarios {
     messages: 28 delivered, 0 repeated, 3 lost, 0 still held
     """
   expect_transcript(output)
+}
+
+test "a retired clause is left out of a listing, and is live once it's added again" with scenarios {
+  output = """
+    > down london
+    > add fee Pay.
+    v1 (add fee) is complete: paris and tokyo confirmed the entry
+    > add indemnity Old.
+    v2 (add indemnity) is complete: paris and tokyo confirmed the entry
+    > add Zone Europe.
+    v3 (add Zone) is complete: paris and tokyo confirmed the entry
+    > up london
+    > down tokyo
+    > delete indemnity
+    v4 (delete indemnity) is complete: london and paris confirmed a gap from fee to the end
+    the votes before it wrote:
+                       london  paris     tokyo
+      fee        live  gap v0  entry v1  -
+      indemnity  live  gap v0  entry v2  -
+      (end)            gap v0  gap v0    -
+    > up tokyo
+    > down paris
+    > list
+    2 clauses: Zone fee
+                         london    paris  tokyo
+      Zone       live    gap v0    -      entry v3
+      fee        live    entry v1  -      entry v1
+      indemnity  absent  gap v4    -      entry v2
+      (end)              gap v4    -      gap v0
+    > add indemnity New.
+    v5 (add indemnity) is complete: london and tokyo confirmed the entry
+    > up paris
+    > down london
+    > lookup indemnity
+    indemnity is live at v5: New.
+                       london  paris   tokyo
+      indemnity  live  -       gap v4  entry v5
+    > lookup venue
+    venue is absent at v4
+                     london  paris   tokyo
+      venue  absent  -       gap v4  gap v0
+
+    messages: 56 delivered, 0 repeated, 14 lost, 0 still held
+    """
+  expect_transcript(output)
+}
+
+test "while a deletion is in progress, a clause may be absent and then live" with scenarios {
+  output = """
+    > down tokyo
+    > add fee Pay.
+    v1 (add fee) is complete: london and paris confirmed the entry
+    > read-only paris
+    > delete fee
+    v2 (delete fee) is in progress: london confirmed a gap from the start to the end
+    > lookup fee
+    fee is absent at v2
+                   london  paris     tokyo
+      fee  absent  gap v2  entry v1  -
+    > read-only tokyo
+    v2 (delete fee) is in progress: london confirmed a gap from the start to the end
+    > down london
+    v2 (delete fee) is in progress: london confirmed a gap from the start to the end
+    > lookup fee
+    fee is live at v1: Pay.
+                 london  paris     tokyo
+      fee  live  -       entry v1  gap v0
+    > up paris
+    v2 (delete fee) is complete: london and paris confirmed a gap from the start to the end
+    the votes before it wrote:
+                     london    paris     tokyo
+      (start)        gap v0    gap v0    -
+      fee      live  entry v1  entry v1  -
+      (end)          gap v0    gap v0    -
+    > lookup fee
+    fee is absent at v2
+                   london  paris   tokyo
+      fee  absent  -       gap v2  gap v0
+
+    messages: 32 delivered, 0 repeated, 18 lost, 0 still held
+    """
+  expect_transcript(output)
+}
+
+test "half of four offices isn't a majority" with scenarios {
+  output = """
+    > down c
+    > down d
+    > delete fee
+    v1 (delete fee) is in progress: looking for neighbors, but a and b replied, which isn't a majority of 4
+    > list
+    no answer: a and b replied, which isn't a majority of 4
+    > up c
+    v1 (delete fee) is complete: a, b and c confirmed a gap from the start to the end
+    the votes before it wrote:
+                 a       b       c       d
+      (start)    gap v0  gap v0  gap v0  -
+      (end)      gap v0  gap v0  gap v0  -
+    fee was already absent
+    > list
+    0 clauses
+               a       b       c       d
+      (end)    gap v1  gap v1  gap v1  -
+
+    messages: 28 delivered, 0 repeated, 10 lost, 0 still held
+    """
+  expect_transcript(output, first_line: "offices a b c d")
+}
+
+test "a slow link's messages arrive if it comes up, and are lost if it goes down" with scenarios {
+  input = "slow tokyo\nadd fee Pay.\nup tokyo\nslow paris\nadd notice Write.\ndown paris\nup paris\nshow\n"
+  output = """
+    > slow tokyo
+    > add fee Pay.
+    v1 (add fee) is complete: london and paris confirmed the entry
+    > up tokyo
+    > slow paris
+    > add notice Write.
+    v2 (add notice) is complete: london and tokyo confirmed the entry
+    > down paris
+    > up paris
+    > show
+      london  up  (v0) fee:v1 (v0) notice:v2 (v0)
+      paris   up  (v0) fee:v1 (v0)
+      tokyo   up  (v0) fee:v1 (v0) notice:v2 (v0)
+
+    messages: 10 delivered, 0 repeated, 1 lost, 0 still held
+
+    """
+  with_tool(() => {
+    write_file("scripts/slow.txt", input)
+    expect run_command("scripts/slow.txt") == CommandResult { stdout: output }
+  })
+}
+
+test "a wording is the rest of its line, with single spaces" with scenarios {
+  input = "offices hq\nadd late  fee\tPay\u{1b} now.   # note\nlookup late\nlist"
+  output = """
+    > add late fee Pay\u{fffd} now. # note
+    v1 (add late) is complete: hq confirmed the entry
+    > lookup late
+    late is live at v1: fee Pay\u{fffd} now. # note
+                  hq
+      late  live  entry v1
+    > list
+    1 clause: late
+                   hq
+      late   live  entry v1
+      (end)        gap v0
+
+    messages: 8 delivered, 0 repeated, 0 lost, 0 still held
+
+    """
+  with_tool(() => {
+    expect run_command("", input: input) == CommandResult { stdout: output }
+  })
+}
+
+test "a script with no commands has just a summary" with scenarios {
+  with_tool(() => {
+    expect run_command("", input: "# Nothing to do yet.\n\n")
+      == CommandResult { stdout: "\nmessages: 0 delivered, 0 repeated, 0 lost, 0 still held\n" }
+  })
+}
+
+test "offices that are named after another command stop the run" with scenarios {
+  expect_refusal(
+    "add fee Pay.\n\noffices oslo rome\n",
+    "line 3: `offices` can only be the first command",
+  )
+}
+
+test "a bad option stops even a valid script" with scenarios {
+  with_tool(() => {
+    expect run_command("--loss 100", input: "list\n")
+      == CommandResult { exit_code: 2, stderr: "clauses: --loss must be 0 to 99 (see --help)\n" }
+  })
 }
