@@ -178,7 +178,7 @@ simulated network, and that no node loses what it has stored.
   report on the named office, or else on each in order. An office "didn't reply" just when it's
   `down` or `slow`, and `repair` leaves one that's `up` up to date.
 
-**Repairs from one other office.** See `is_true_copy` in src/transcript.stet.
+**Repairs from one other office.** See `is_true_peer_repair_report` in src/transcript.stet.
 
 - An office that's reported to match another holds exactly the same entries, wordings and gaps, with
   the same versions. After any other report, it holds what it did before.

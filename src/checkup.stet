@@ -1,4 +1,6 @@
-// Compares one office with the library or with another office, and repairs it if that's asked for.
+// A checkup is what `compare [OFFICE]` and `repair [OFFICE]` do to each office. It compares the
+// office with the library that a majority gave, and repairs it from that if asked. The other kind
+// of repair is in peer_repair.stet.
 import ./comparison { Difference, compare }
 import ./history { is_up_to_date }
 import ./messages { OfficeId }
@@ -8,10 +10,10 @@ import ./transcript { is_right_checkup }
 import ./proofs/offices { the_whole_library_lowers_nothing }
 
 pub type Goal = compare | repair
-pub type Repair = not_asked | confirmed | unconfirmed
+pub type MajorityRepair = not_asked | confirmed | unconfirmed
 
 // The differences are from before any repair.
-pub type Checkup = no_reply | up_to_date | behind(List<Difference>, Repair)
+pub type Checkup = no_reply | up_to_date | behind(List<Difference>, MajorityRepair)
 
 pub fn check_office(
   edit simulation: Simulation,
@@ -38,30 +40,10 @@ pub fn check_office(
     library,
     simulation.cluster.offices[office],
   )
-  repair: Repair = match goal {
+  repair: MajorityRepair = match goal {
     :compare => :not_asked
     :repair => if simulation.repair(office, library) { :confirmed } else { :unconfirmed }
   }
 
   :behind(differences, repair)
-}
-
-// How a repair from another office ended.
-pub type Copying = no_reply(OfficeId) | already_matches | has_newer | now_matches | unconfirmed
-
-// The write is sent even if the source is behind, since it's for the office to refuse it.
-pub fn copy_office(edit simulation: Simulation, office: OfficeId, source: OfficeId) -> Copying {
-  proved require office < simulation.office_count(), source < simulation.office_count()
-  proved require simulation.is_idle(), simulation.cluster.editor.job is none
-  claim simulation.has_touched_only(office, old simulation)
-
-  directory = simulation.fetch(source) else return :no_reply(source)
-  held = simulation.fetch(office) else return :no_reply(office)
-  if held == directory { return :already_matches }
-
-  offered = Snapshot { version: simulation.cluster.editor.completed, directory }
-  if simulation.repair(office, offered) { return :now_matches }
-
-  // A read-only office never sees the write, so the reason has to come from what it said it held.
-  if offered.directory.is_older_anywhere(held) { :has_newer } else { :unconfirmed }
 }

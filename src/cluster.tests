@@ -47,14 +47,14 @@ fn Trial.begin_read(edit self) {
   @completed_at_start[@cluster.begin_read(query)] = @completed
 }
 
-// The library may have been read many edits ago.
-fn Trial.begin_repair(edit self) {
+// The snapshot, of a majority or of a peer, may have been taken many edits ago.
+fn Trial.begin_late_repair(edit self) {
   library = @rng.choice(@snapshots) else return
   @cluster.begin_errand(@rng.below(@cluster.offices.size), :repair(library))
 }
 
 // An office's own directory may lack edits that the one it's sent to has confirmed.
-fn Trial.copy_any_office(edit self) {
+fn Trial.begin_peer_repair(edit self) {
   if @is_editing() { return }
   directory = @cluster.offices[@rng.below(@cluster.offices.size)].directory
   @snapshots.push(Snapshot { version: @completed, directory })
@@ -138,8 +138,8 @@ fn Trial.run_with_faults(edit self, count: Size) {
       18..=19 => @in_flight.append(@cluster.send_requests())
       20..=24 => if not @in_flight.is_empty() { _ = @take_any() }
       25..=34 => if @rng.choice(@delivered) is some(stale) { @deliver(stale) }
-      35 => if @rng.chance(0.2) { @take_snapshot() } else { @begin_repair() }
-      36..=38 => @copy_any_office()
+      35 => if @rng.chance(0.2) { @take_snapshot() } else { @begin_late_repair() }
+      36..=38 => @begin_peer_repair()
       else => @step(is_down)
     }
   }

@@ -35,12 +35,12 @@ pub spec fn is_office_name(word: Str) -> Bool { is_name(word) and not word.has('
 spec fn has_valid_name(command: Command, offices: [Text]) -> Bool {
   match command {
     :change(:add(name, _)) | :change(:delete(name)) | :ask(:lookup(name)) => is_name(name)
-    :set_link(office, _) | :check(_, some(office)) =>
+    :set_link(office, _) | :checkup(_, some(office)) =>
       office < offices.size and is_name(offices[office])
-    :repair_from(office, source) => every id in [office, source] {
+    :peer_repair(office, source) => every id in [office, source] {
       id < offices.size and is_name(offices[id])
     }
-    :ask(:listing) | :show | :check(_, none) => true
+    :ask(:listing) | :show | :checkup(_, none) => true
   }
 }
 
@@ -62,11 +62,11 @@ pub spec fn spells(words: [[u8]], command: Command, offices: [Text]) -> Bool {
         :slow => words[0] == "slow"
         :read_only => words[0] == "read-only"
       }
-    :check(goal, chosen) => words.size > 0 and words[0] == goal.name and match chosen {
+    :checkup(goal, chosen) => words.size > 0 and words[0] == goal.name and match chosen {
       some(office) => words.size == 2 and office < offices.size and words[1] == offices[office]
       none => words.size == 1
     }
-    :repair_from(office, source) => words.size == 4
+    :peer_repair(office, source) => words.size == 4
       and words[0] == "repair"
       and offices.get(office) == words[1]
       and words[2] == "from"

@@ -1,11 +1,12 @@
 // Describes what happened, with the versions behind it. Each function returns lines of text.
 import unicode
-import ./checkup { Checkup, Copying }
+import ./checkup { Checkup }
 import ./comparison { Difference }
 import ./directory { Directory, Gap, Name, Version, Vote }
 import ./editor { Edit, Job }
 import ./messages { OfficeId, Write }
 import ./network { Link, Traffic }
+import ./peer_repair { PeerRepair }
 import ./poll { Poll }
 import ./simulation { Reading, Simulation }
 import ./transcript {
@@ -104,11 +105,16 @@ pub fn of_checkup(checkup: Checkup, office: Text, version: Version) -> List<Text
   }
 }
 
-pub fn of_copying(copying: Copying, office: OfficeId, source: OfficeId, offices: [Text]) -> Text {
+pub fn of_peer_repair(
+  repair: PeerRepair,
+  office: OfficeId,
+  source: OfficeId,
+  offices: [Text],
+) -> Text {
   proved require office < offices.size, source < offices.size
-  proved require if copying is :no_reply(silent) { silent < offices.size }
+  proved require if repair is :no_reply(silent) { silent < offices.size }
 
-  match copying {
+  match repair {
     :no_reply(silent) => "{offices[silent]} didn't reply"
     :already_matches => "{offices[office]} already matches {offices[source]}"
     :has_newer => "{offices[office]} has something newer than {offices[source]}"

@@ -16,17 +16,17 @@ pub type Command =
   | ask(Query)
   | set_link(OfficeId, Link)
   | show
-  | check(Goal, OfficeId?)  // With no office, it takes them all.
-  | repair_from(OfficeId, source: OfficeId)
+  | checkup(Goal, OfficeId?)  // With no office, it takes them all.
+  | peer_repair(OfficeId, source: OfficeId)
 
 pub data Step { text: Text, command: Command }
 pub data Script { offices: List<Text>, steps: List<Step> }
 
 pub spec fn Command.fits(self, office_count: Size) -> Bool {
   match self {
-    :set_link(office, _) | :check(_, some(office)) => office < office_count
-    :repair_from(office, source) => office < office_count and source < office_count
-    :change(_) | :ask(_) | :show | :check(_, none) => true
+    :set_link(office, _) | :checkup(_, some(office)) => office < office_count
+    :peer_repair(office, source) => office < office_count and source < office_count
+    :change(_) | :ask(_) | :show | :checkup(_, none) => true
   }
 }
 
@@ -163,15 +163,15 @@ fn parse_command(verb: Str, operands: [Text], offices: [Text]) -> Command {
     ("list", []) => :ask(:listing)
     ("show", []) => :show
     ("list" | "show", _) => fail Problem.usage(verb)
-    ("compare", []) => :check(:compare, none)
-    ("compare", [name]) => :check(:compare, office_named(name, offices))
+    ("compare", []) => :checkup(:compare, none)
+    ("compare", [name]) => :checkup(:compare, office_named(name, offices))
     ("compare", _) => fail Problem.usage("compare [OFFICE]")
-    ("repair", []) => :check(:repair, none)
-    ("repair", [name]) => :check(:repair, office_named(name, offices))
+    ("repair", []) => :checkup(:repair, none)
+    ("repair", [name]) => :checkup(:repair, office_named(name, offices))
     ("repair", [name, "from", other]) => {
       (office, source) = (office_named(name, offices), office_named(other, offices))
       if name == other { fail Problem.own_source(name) }
-      :repair_from(office, source)
+      :peer_repair(office, source)
     }
     ("repair", _) => fail Problem.usage("repair [OFFICE [from OTHER]]")
     else => fail Problem.unknown_command(verb)

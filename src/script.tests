@@ -17,11 +17,11 @@ test command_of {
   "delete >"                   => :change(:delete(">"))
   "list"                       => :ask(:listing)
   "show"                       => :show
-  "compare"                    => :check(:compare, none)
-  "compare paris"              => :check(:compare, 1)
-  "repair"                     => :check(:repair, none)
-  "repair tokyo"               => :check(:repair, 2)
-  "repair tokyo from paris"    => :repair_from(2, 1)
+  "compare"                    => :checkup(:compare, none)
+  "compare paris"              => :checkup(:compare, 1)
+  "repair"                     => :checkup(:repair, none)
+  "repair tokyo"               => :checkup(:repair, 2)
+  "repair tokyo from paris"    => :peer_repair(2, 1)
   "up london"                  => :set_link(0, :up)
   "down paris"                 => :set_link(1, :down)
   "slow tokyo"                 => :set_link(2, :slow)
@@ -83,9 +83,9 @@ test "a repair from another office takes two different ones, around the word fro
 }
 
 test "an office may be called from" {
-  expect command_of("offices a from\nrepair from") == :check(:repair, 1)
-  expect command_of("offices a from\nrepair from from a") == :repair_from(1, 0)
-  expect command_of("offices a from\nrepair a from from") == :repair_from(0, 1)
+  expect command_of("offices a from\nrepair from") == :checkup(:repair, 1)
+  expect command_of("offices a from\nrepair from from a") == :peer_repair(1, 0)
+  expect command_of("offices a from\nrepair a from from") == :peer_repair(0, 1)
 }
 
 test "no word of a comment becomes an office, wherever the comment starts" (comment: Text) {

@@ -1,9 +1,10 @@
 // Plays a script on a new simulation, and writes the transcript.
 import printf
-import ./checkup { Goal, check_office, copy_office }
+import ./checkup { Goal, check_office }
 import ./editor { Job }
 import ./messages { OfficeId }
 import ./network { Faults }
+import ./peer_repair { repair_from_peer }
 import ./report
 import ./script { Command, Script }
 import ./simulation { Simulation }
@@ -18,8 +19,8 @@ pub fn play<E>(script: Script, faults: Faults, write: fn([u8]) fails E) {
   claim never uses Simulation.make_edit except [run]
   claim never uses Simulation.set_link except [run]
   claim never uses check_offices except [run]
-  claim never uses copy_office except [run]
-  claim never uses Simulation.repair except [check_offices, copy_office]
+  claim never uses repair_from_peer except [run]
+  claim never uses Simulation.repair except [check_offices, repair_from_peer]
   claim before run(_, command, offices) {
     script.steps.get(run.calls.size)?.command == command and offices == script.offices
   }
@@ -83,13 +84,20 @@ fn run(edit simulation: Simulation, command: Command, offices: [Text]) -> List<T
     :set_link(office, link) => edit_status(simulation.set_link(office, link), simulation, offices)
     :ask(query) => report.of_reading(simulation.ask(query), offices)
     :show => report.of_offices(simulation, offices)
-    :check(goal, chosen) => check_offices(edit simulation, goal, chosen, offices)
-    :repair_from(office, source) => {
+    :checkup(goal, chosen) => check_offices(edit simulation, goal, chosen, offices)
+    :peer_repair(office, source) => {
       if simulation.cluster.editor.job is some(in_progress) {
         return [report.of_refusal(in_progress)]
       }
 
-      [report.of_copying(copy_office(edit simulation, office, source), office, source, offices)]
+      [
+        report.of_peer_repair(
+          repair_from_peer(edit simulation, office, source),
+          office,
+          source,
+          offices,
+        ),
+      ]
     }
   }
 }
@@ -102,7 +110,7 @@ fn check_offices(
   offices: [Text],
 ) -> List<Text> {
   proved require simulation.office_count() == offices.size, simulation.is_idle()
-  claim is_true_report(result, :check(goal, chosen), offices, old simulation, simulation)
+  claim is_true_report(result, :checkup(goal, chosen), offices, old simulation, simulation)
   claim simulation.is_idle()
 
   if simulation.cluster.editor.job is some(in_progress) { return [report.of_refusal(in_progress)] }

@@ -19,7 +19,7 @@ type Action =
   | set_link(office: u8, link: u8)
   | compare(u8?)
   | repair(u8?)
-  | repair_from(office: u8, source: u8)
+  | peer_repair(office: u8, source: u8)
 
 type Actions = List<Action> where it.size <= 40
 
@@ -325,7 +325,7 @@ fn Model.has_newer(self, office: Text, source: Text) -> Bool {
   probes.any(name => @shown_version(office, name) > @shown_version(source, name))
 }
 
-fn Model.repair_from(edit self, office: Text, source: Text) -> Text {
+fn Model.peer_repair(edit self, office: Text, source: Text) -> Text {
   if @pending is some(pending) { return "refused: {pending.title} is still in progress" }
   if not @readable().has(source) { return "{source} didn't reply" }
   if not @readable().has(office) { return "{office} didn't reply" }
@@ -360,7 +360,7 @@ fn line_for(action: Action, at: Int, offices: [Text]) -> Text {
     :compare(some(office)) => "compare {pick(offices, office)}"
     :repair(none) => "repair"
     :repair(some(office)) => "repair {pick(offices, office)}"
-    :repair_from(first, second) => {
+    :peer_repair(first, second) => {
       (office, source) = pick_two(offices, first, second)
       "repair {office} from {source}"
     }
@@ -370,7 +370,7 @@ fn line_for(action: Action, at: Int, offices: [Text]) -> Text {
 // Each command is followed by `show`, which its votes and confirmations have to agree with.
 fn check_script(office_count: Size, faults: Faults, drawn: [Action]) {
   // A lone office has no other to be repaired from, and the parser would refuse the script.
-  actions = drawn.filter(action => office_count > 1 or action is not :repair_from(_, _))
+  actions = drawn.filter(action => office_count > 1 or action is not :peer_repair(_, _))
   offices = copy all_offices[..office_count]
   var text = "offices {offices.join(" ")}\n"
   for at, action in actions { text.add("{line_for(action, at, offices)}\nshow\n") }
@@ -406,9 +406,9 @@ fn check_script(office_count: Size, faults: Faults, drawn: [Action]) {
         expect block[1..].map(line => words_of(line).join(" ")) == lines
         expect model.directories == predicted.directories
       }
-      :repair_from(first, second) => {
+      :peer_repair(first, second) => {
         (office, source) = pick_two(offices, first, second)
-        expect block[1..] == [predicted.repair_from(office, source)]
+        expect block[1..] == [predicted.peer_repair(office, source)]
         expect model.directories == predicted.directories
       }
     }
@@ -444,7 +444,7 @@ test "so does a long one, with any number of offices" {
       :set_link(first, second),
       :compare(chosen),
       :repair(chosen),
-      :repair_from(first, second),
+      :peer_repair(first, second),
     ]
     actions.push(kinds[rng.below(kinds.size)])
   }

@@ -37,7 +37,7 @@ pub spec fn is_true_report(
   none_completed = after.completed() == before.completed()
   has_edits and has_links and match command {
     :ask(query) => none_completed and is_true_reading(lines, query, before)
-    :change(_) | :check(_, _) | :repair_from(_, _) if was_editing => none_completed
+    :change(_) | :checkup(_, _) | :peer_repair(_, _) if was_editing => none_completed
       and identical(after.network, before.network)
       and lines.size == 1
       and lines[0] == "refused: " + latest_title(before) + " is still in progress"
@@ -48,10 +48,10 @@ pub spec fn is_true_report(
       lines.is_empty()
     }
     :show => none_completed
-    :check(goal, chosen) =>
+    :checkup(goal, chosen) =>
       none_completed and is_true_check(lines, goal, chosen, offices, before, after)
-    :repair_from(office, source) =>
-      none_completed and is_true_copy(lines, office, source, offices, before, after)
+    :peer_repair(office, source) =>
+      none_completed and is_true_peer_repair_report(lines, office, source, offices, before, after)
   }
 }
 
@@ -152,7 +152,7 @@ spec fn is_behind(edits: [Edit], held: Directory, differences: [Difference]) -> 
 }
 
 // The one line says what became of the office, and no other office changes.
-pub spec fn is_true_copy(
+pub spec fn is_true_peer_repair_report(
   lines: [Text],
   office: OfficeId,
   source: OfficeId,
