@@ -163,7 +163,7 @@ simulated network, and that no node loses what it has stored.
 - An office that stores a deletion keeps no entry inside its gap, which covers the deleted name.
 - No read is answered, and no edit completes, without replies from a majority.
 
-**Comparisons and repairs.** See `is_true_check` in src/transcript.stet, and `Cluster.deliver`.
+**Comparisons and repairs.** See `is_true_checkup_report` in src/transcript.stet, and `Cluster.deliver`.
 
 - An office that's reported up to date, or that `repair` reports repaired, has the same wording and
   version for every name as an office that missed no edit.

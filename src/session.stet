@@ -9,7 +9,9 @@ import ./report
 import ./script { Command, Script }
 import ./simulation { Simulation }
 import ./snapshot { Snapshot }
-import ./transcript { is_true_checkup, is_true_of_office, is_true_report, states_counts }
+import ./transcript {
+  states_a_right_checkup, reports_or_skips_office, is_true_report, states_counts,
+}
 
 pub fn play<E>(script: Script, faults: Faults, write: fn([u8]) fails E) {
   proved require every step in script.steps { step.command.fits(script.offices.size) }
@@ -125,7 +127,7 @@ fn check_offices(
     invariant simulation.cluster.editor == old simulation.cluster.editor
     invariant reports.size == office, simulation.office_count() == offices.size
     invariant every id, lines in reports {
-      is_true_of_office(lines, id, goal, chosen, offices, old simulation, simulation)
+      reports_or_skips_office(lines, id, goal, chosen, offices, old simulation, simulation)
     }
 
     invariant every id in office..offices.size {
@@ -135,7 +137,7 @@ fn check_offices(
     if chosen is none or chosen == office {
       checkup = check_office(edit simulation, office, library, goal)
       reports.push(report.of_checkup(checkup, name, library.version))
-      prove is_true_checkup(
+      prove states_a_right_checkup(
         reports[office],
         name,
         goal,

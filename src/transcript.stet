@@ -1,4 +1,9 @@
 // What a transcript has to say. Only claims use this, and it shares no code with the report.
+//
+// The names say what each function judges:
+// - `is_true_…` judges one command's lines, against the simulation that it ran on.
+// - `is_right_…` judges a result, however it's worded.
+// - `states_…` judges whether lines put a result into words.
 import ./checkup { Checkup, Goal }
 import ./comparison { Difference }
 import ./directory { Directory }
@@ -49,7 +54,7 @@ pub spec fn is_true_report(
     }
     :show => none_completed
     :checkup(goal, chosen) =>
-      none_completed and is_true_check(lines, goal, chosen, offices, before, after)
+      none_completed and is_true_checkup_report(lines, goal, chosen, offices, before, after)
     :peer_repair(office, source) =>
       none_completed and is_true_peer_repair_report(lines, office, source, offices, before, after)
   }
@@ -65,8 +70,9 @@ spec fn is_true_reading(lines: [Text], query: Query, before: Simulation) -> Bool
   is_answered or (line.starts_with("no answer: ") and not can_read(before.network.links))
 }
 
-// Each office that's taken has a true report, in order, and the others are left as they were.
-pub spec fn is_true_check(
+// All of `compare [OFFICE]` or `repair [OFFICE]`. Either no majority can be read and no office
+// changes, or the lines have a part for each office, in order.
+pub spec fn is_true_checkup_report(
   lines: [Text],
   goal: Goal,
   chosen: OfficeId?,
@@ -84,12 +90,13 @@ pub spec fn is_true_check(
     lines == reports.flat_map(report => report)
       and reports.size == offices.size
       and every id, report in reports {
-        is_true_of_office(report, id, goal, chosen, offices, before, after)
+        reports_or_skips_office(report, id, goal, chosen, offices, before, after)
       }
   }
 }
 
-pub spec fn is_true_of_office(
+// One office's part. If the command names another, the part is empty and this one is left alone.
+pub spec fn reports_or_skips_office(
   lines: [Text],
   id: Int,
   goal: Goal,
@@ -105,11 +112,12 @@ pub spec fn is_true_of_office(
     and if chosen is some(other) and other != id {
       lines.is_empty() and now == was
     } else {
-      is_true_checkup(lines, name, goal, link, before.edits(), was.directory, now.directory)
+      states_a_right_checkup(lines, name, goal, link, before.edits(), was.directory, now.directory)
     }
 }
 
-pub spec fn is_true_checkup(
+// The part for an office that the command takes. It had `held` before the command, and has `now`.
+pub spec fn states_a_right_checkup(
   lines: [Text],
   office: Text,
   goal: Goal,
