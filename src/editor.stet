@@ -227,7 +227,7 @@ pub fn Editor.receive(edit self, version: Version, office: OfficeId, reply: Repl
       @completed = version
       :complete(finished)
     }
-    :contents(_) | :overtaken => :waiting
+    :contents(_) | :declined => :waiting
   }
 }
 

@@ -14,8 +14,12 @@ pub type Client = editor(Version) | reader(ReaderId) | errand(ErrandId)
 // An addition writes an entry, and a deletion writes a gap.
 pub type Write = entry(Entry) | gap(Gap)
 
+// Both kinds of repair send `repair`, so an office can't assume that the snapshot is up to date.
 pub type Request = gap_at(Place) | store(Write) | contents | repair(Snapshot)
-pub type Reply = gap(Gap) | stored | contents(Directory) | overtaken
+
+// An office declines a repair that comes after a later edit, or that would lower a version.
+pub type Reply = gap(Gap) | stored | contents(Directory) | declined
+
 pub type Body = request(Request) | reply(Reply)
 
 pub data Message { client: Client, office: OfficeId, body: Body }

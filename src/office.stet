@@ -35,12 +35,12 @@ pub spec fn Office.has_handled(self, request: Request, before: Office, reply: Re
 
 // The same, for the requests that errands make.
 pub spec fn Office.has_served(self, request: Request, before: Office, reply: Reply) -> Bool {
-  :repair(library) = request else return self == before and reply == :contents(@directory)
-  if library.version < before.newest or would_lower(library.directory, before.directory) {
-    return self == before and reply is :overtaken
+  :repair(offered) = request else return self == before and reply == :contents(@directory)
+  if offered.version < before.newest or would_lower(offered.directory, before.directory) {
+    return self == before and reply is :declined
   }
 
-  @directory == library.directory and @newest == library.version and reply is :stored
+  @directory == offered.directory and @newest == offered.version and reply is :stored
 }
 
 pub fn Office.new() -> Office { Office {} }
@@ -74,15 +74,15 @@ pub fn Office.handle(edit self, request: Request) -> Reply? {
       :stored
     }
     :contents => :contents(@directory)
-    :repair(library) => {
+    :repair(offered) => {
       // A late repair would undo the edits since, and a late edit would undo the repair.
-      if library.version < @newest { return :overtaken }
+      if offered.version < @newest { return :declined }
 
-      // A copy of another office may lack an edit that's only complete because this one stored it.
-      if library.directory.is_older_anywhere(@directory) { return :overtaken }
+      // A peer's snapshot may lack an edit that's only complete because this one stored it.
+      if offered.directory.is_older_anywhere(@directory) { return :declined }
 
-      @directory = library.directory
-      @newest = library.version
+      @directory = offered.directory
+      @newest = offered.version
       :stored
     }
   }

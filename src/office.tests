@@ -52,7 +52,7 @@ test "a repair may be repeated, and a late addition doesn't undo it" {
 test "a late repair doesn't undo an addition" {
   var office = Office.new()
   _ = office.handle(addition(3))
-  expect office.handle(:repair(empty_library(2))) == :overtaken
+  expect office.handle(:repair(empty_library(2))) == :declined
   expect office.directory.entries.size == 1
 }
 
@@ -61,6 +61,6 @@ test "a repair that lacks an edit which the office has stored isn't taken, howev
   _ = office.handle(each(addition(1), :store(:gap(empty_gap(1)))))
   before = copy office
   directory.store(Entry { name: "z", wording: Frozen.of("x"), version: 2 })
-  expect office.handle(:repair(Snapshot { version: 2, directory })) == :overtaken
+  expect office.handle(:repair(Snapshot { version: 2, directory })) == :declined
   expect office == before
 }

@@ -150,18 +150,19 @@ pub fn Simulation.fetch(edit self, office: OfficeId) -> Directory? {
   directory
 }
 
-// Has one office replace all that it holds. Returns true if it confirms that it has.
-pub fn Simulation.repair(edit self, office: OfficeId, library: Snapshot) -> Bool {
+// Offers one office a snapshot, of a majority or of a peer, in place of all that it holds. Returns
+// true if it confirms that it took it.
+pub fn Simulation.repair(edit self, office: OfficeId, offered: Snapshot) -> Bool {
   proved require office < @office_count(), @is_idle()
-  proved require library.version == @edits().size, is_sound_snapshot(@edits(), library)
+  proved require offered.version == @edits().size, is_sound_snapshot(@edits(), offered)
   claim @has_touched_only(office, old self)
   claim result
     == (@network.links[office] is :up
-      and not would_lower(library.directory, (old @cluster.offices)[office].directory))
+      and not would_lower(offered.directory, (old @cluster.offices)[office].directory))
   claim @cluster.offices[office].directory
-    == if result { library.directory } else { (old @cluster.offices)[office].directory }
+    == if result { offered.directory } else { (old @cluster.offices)[office].directory }
 
-  @run_errand(office, :repair(library)) == :stored
+  @run_errand(office, :repair(offered)) == :stored
 }
 
 // An errand that gets no reply is dropped, so that a later command won't send it again.

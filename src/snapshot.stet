@@ -1,5 +1,4 @@
-// The whole library, put together from the polls of one listing. Each part comes from whichever
-// reply is newest there, so no single office has to have every edit.
+// What a repair offers an office, and how a listing gives one that has the whole library.
 import ./directory { Directory, Version }
 import ./editor { Edit }
 import ./history { is_up_to_date }
@@ -10,10 +9,11 @@ import ./proofs/snapshots {
 }
 import ./proofs/votes { Past }
 
-// A directory as it stood after this many edits. A listing's has missed none of them, but a copy of
-// one office's may have.
+// A directory as it stood after this many edits. A listing's has missed none of them, but a peer's
+// may have.
 pub data Snapshot { version: Version, directory: Directory }
 
+// Each part comes from whichever reply is newest there, so no single office has to have every edit.
 // The listing has to have finished, and to have overlapped no edit.
 pub fn Snapshot.of_listing(polls: [Poll], version: Version) -> Snapshot {
   claim result.version == version

@@ -89,7 +89,7 @@ pub spec fn is_sound_reply(past: Past, version: Version, office: OfficeId, reply
   match reply {
     :gap(gap) => version >= 1 and past.is_honest_gap(version - 1, office, gap)
     :stored => past.has_stored(office, version)
-    :contents(_) | :overtaken => false
+    :contents(_) | :declined => false
   }
 }
 

@@ -58,10 +58,10 @@ pub proof fn storing_loses_nothing(edits: [Edit], before: Office, write: Write, 
   }
 }
 
-pub spec fn is_sound_snapshot(edits: [Edit], library: Snapshot) -> Bool {
-  library.version <= edits.size and every name: Name {
-    library.directory.vote(name).version <= library.version
-      and is_true(edits, name, library.directory.vote(name))
+pub spec fn is_sound_snapshot(edits: [Edit], snapshot: Snapshot) -> Bool {
+  snapshot.version <= edits.size and every name: Name {
+    snapshot.directory.vote(name).version <= snapshot.version
+      and is_true(edits, name, snapshot.directory.vote(name))
   }
 }
 
@@ -76,12 +76,12 @@ pub proof fn the_whole_library_lowers_nothing(edits: [Edit], library: Snapshot, 
 pub proof fn repairing_loses_nothing(
   edits: [Edit],
   before: Office,
-  library: Snapshot,
+  offered: Snapshot,
   after: Office,
 ) {
-  require is_truthful(edits, before), is_sound_snapshot(edits, library)
-  require before.newest <= library.version == after.newest, after.directory == library.directory
-  require not would_lower(library.directory, before.directory)
+  require is_truthful(edits, before), is_sound_snapshot(edits, offered)
+  require before.newest <= offered.version == after.newest, after.directory == offered.directory
+  require not would_lower(offered.directory, before.directory)
   claim is_truthful(edits, after), after.is_no_older_than(before)
   claim every version: Version {
     if has_heard(edits, before, version) { has_heard(edits, after, version) }

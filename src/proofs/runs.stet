@@ -34,7 +34,7 @@ pub spec fn is_sound_message(past: Past, message: Message) -> Bool {
 }
 
 pub spec fn is_sound_errand(past: Past, request: Request) -> Bool {
-  request is :contents or (request is :repair(library) and is_sound_snapshot(past.edits, library))
+  request is :contents or (request is :repair(offered) and is_sound_snapshot(past.edits, offered))
 }
 
 pub spec fn is_open_read(past: Past, id: ReaderId, reader: Reader) -> Bool {
@@ -115,7 +115,7 @@ pub proof fn a_request_is_handled_soundly(
   if request is :store(write) { storing_loses_nothing(past.edits, before, write, after) }
 
   // A repair is only taken if it lowers no version.
-  if request is :repair(library) and reply is :stored {
-    repairing_loses_nothing(past.edits, before, library, after)
+  if request is :repair(offered) and reply is :stored {
+    repairing_loses_nothing(past.edits, before, offered, after)
   }
 }
