@@ -1,3 +1,4 @@
+import ./helpers { transcript_of }
 import ./network { Faults }
 
 const three: List<Text> = ["A", "B", "C"]
@@ -73,4 +74,14 @@ test "each office's directory is shown with the versions of its gaps" {
     "  B  down  (v0) c:v1 (v4) t:v3 (v0)",
     "  C  up    (v0) c:v1 (v4) t:v3 (v0)",
   ]
+}
+
+test "an empty library is listed as empty" {
+  expect transcript_of(each("list", "add m x\ndelete m\nlist")).contains("> list\n0 clauses\n")
+}
+
+test "among five offices, all three that confirm are named, and the gap has its version" {
+  output = transcript_of("offices a b c d e\ndown b\ndown d\nadd m x\ndelete m\nlookup m")
+  expect output.contains("\nv1 (add m) is complete: a, c and e confirmed the entry\n")
+  expect output.contains("\nm is absent at v2\n")
 }

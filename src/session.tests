@@ -1,10 +1,8 @@
 // Plays generated scripts, and judges each transcript by its text alone, against a plain map.
 import random
-import unicode
+import ./helpers { names, pick, transcript_of, words_of }
 import ./network { Link }
 
-// In byte order. Some differ only by case, and one is also a command.
-const names: List<Text> = ["Indemnity", "Z", "indemnity", "indemnity-2", "list", "préavis"]
 const all_offices: List<Text> = ["oslo", "Oslo", "lima", "rome", "kyiv", "bern", "doha"]
 const link_words: List<Text> = ["up", "up", "down", "slow", "read-only"]
 
@@ -22,9 +20,6 @@ type Action =
   | peer_repair(office: u8, source: u8)
 
 type Actions = List<Action> where it.size <= 40
-
-fn pick(choices: [Text], number: u8) -> Text { choices[Int(number) % choices.size] }
-fn words_of(line: Str) -> List<Text> { line.words().map(word => "{word}") }
 
 data Clause { version: Int = 0, wording: Text? = none }
 type Library = Map<Text, Clause>
@@ -343,12 +338,6 @@ fn pick_two(offices: [Text], first: u8, second: u8) -> (Text, Text) {
   (office, pick(offices.filter(other => other != office), second))
 }
 
-fn transcript(text: Str, faults: Faults = Faults {}) -> Text {
-  var bytes = List<u8>()
-  play(script.parse(text), faults, piece => bytes.extend(piece))
-  bytes.utf8_lossy()
-}
-
 fn line_for(action: Action, at: Int, offices: [Text]) -> Text {
   match action {
     :add(name) => "add {pick(names, name)} Wording #{at}, in FULL."
@@ -375,7 +364,7 @@ fn check_script(office_count: Size, faults: Faults, drawn: [Action]) {
   var text = "offices {offices.join(" ")}\n"
   for at, action in actions { text.add("{line_for(action, at, offices)}\nshow\n") }
 
-  output = "\n{transcript(text, faults)}"
+  output = "\n{transcript_of(text, faults)}"
   (body, some(summary)) = output.cut_text("\n\n") else panic("a summary follows a blank line")
   blocks = body.split_text("\n> ").map(block => block.lines().map(line => "{line}"))[1..]
   expect blocks.size == 2 * actions.size
@@ -450,219 +439,4 @@ test "so does a long one, with any number of offices" {
   }
 
   check_script(office_count, Faults { loss: 20, repeats: 20 }, actions)
-}
-
-type FewTimes = Size where it <= 6
-
-// Four of the seven offices are up and nothing is lost by chance, so each command asks every office
-// just once, and each request that arrives is answered.
-test "the summary counts every request and reply of the run" (
-  links: [Link; 3],
-  additions: FewTimes,
-  lookups: FewTimes,
-  ends_with_outage: Bool,
-) {
-  var text = "offices {all_offices.join(" ")}\n"
-  for id, link in links {
-    text.add("{link.name.replace("_", "-")} {all_offices[id]}\n")
-  }
-
-  text.add("add m x\n".repeat(additions) + "lookup m\n".repeat(lookups))
-  if ends_with_outage { text.add("down {all_offices[0]}\n") }
-
-  requests = additions + lookups
-  var arrived = 4 * requests, lost = 0, held = 0
-  for id, link in links {
-    match link {
-      :up => arrived += requests
-      :down => lost += requests
-      :slow => if id == 0 and ends_with_outage { lost += requests } else { held += requests }
-      :read_only => {
-        arrived += lookups
-        lost += additions
-      }
-    }
-  }
-
-  expect transcript(text).lines().last()
-    == "messages: {2 * arrived} delivered, 0 repeated, {lost} lost, {held} still held"
-}
-
-// The delivered, repeated, lost and held messages.
-fn counts_after(text: Str, faults: Faults) -> List<Int> {
-  last = copy transcript(text, faults).lines().last() else panic("there's a summary")
-  last.words().filter_map(word => word.to_int())
-}
-
-// London and Paris are up to date, and Tokyo missed the one clause, so a listing takes two polls.
-test "a comparison or a repair sends a listing's messages, and each of its own just once" (
-  seed: Int,
-  link: Link,
-  goal: Goal,
-  takes_all: Bool,
-) {
-  start = "down tokyo\nadd m x\n{link.name.replace("_", "-")} tokyo\n"
-  var counts = counts_after("{start}list", Faults { seed })
-  if takes_all { counts[0] += 4 }
-  writes = Int(goal is :repair)
-  match link {
-    :up => counts[0] += 2 + 2 * writes
-    :down => counts[2] += 1
-    :slow => counts[3] += 1
-    :read_only => {
-      counts[0] += 2
-      counts[2] += writes
-    }
-  }
-
-  command = if takes_all { "{goal.name}" } else { "{goal.name} tokyo" }
-  expect counts_after(start + command, Faults { seed }) == counts
-}
-
-fn link_line(link: Link, office: Str) -> Text { "{link.name.replace("_", "-")} {office}\n" }
-
-// Tokyo is behind Paris, or ahead of it, or neither.
-test "a repair from another office sends each message once, and mending a link sends no more" {
-  (source_link, link) = (each(Link.all), each(Link.all))
-  outage = each("down tokyo", "down paris", "down london")
-  start = "{outage}\nadd m x\n" + link_line(source_link, "paris") + link_line(link, "tokyo")
-  var counts = counts_after(start, Faults {})
-  for asked in [source_link, link] {
-    match asked {
-      :up | :read_only => counts[0] += 2
-      :down => counts[2] += 1
-      :slow => counts[3] += 1
-    }
-
-    if asked is :down | :slow { break }
-  }
-
-  if source_link is :up | :read_only and outage != "down london" {
-    if link is :up { counts[0] += 2 }
-    if link is :read_only { counts[2] += 1 }
-  }
-
-  repaired = "{start}repair tokyo from paris\n"
-  expect counts_after(repaired, Faults {}) == counts
-  expect counts_after("{repaired}up paris\nup tokyo", Faults {})
-    == [counts[0] + 2 * counts[3], 0, counts[2], 0]
-}
-
-// Each edit needs both of the offices that are up, so no loss changes who holds it.
-test "a repair from another office undoes no edit, on any network" (faults: Faults) {
-  (edits, answer) = each(
-    ("down paris\nadd fee Old.", "live at v1: Old."),
-    ("down tokyo\nadd fee Old.\nup tokyo\ndown paris\nadd fee New.", "live at v2: New."),
-    ("down tokyo\nadd fee Old.\nup tokyo\ndown paris\ndelete fee", "absent at v2"),
-    ("down paris\ndelete fee", "absent at v1"),
-  )
-
-  // Paris may also have a later edit that Tokyo lacks, so that neither has all that the other does.
-  later = each("", "down tokyo\nadd venue Here.\nup tokyo\n")
-  text = "{edits}\nup paris\n{later}down london\nrepair tokyo from paris\nlookup fee"
-  expect transcript(text, faults)
-    .contains("\ntokyo has something newer than paris\n> lookup fee\nfee is {answer}\n")
-}
-
-test "mending the link cures any repair that wasn't confirmed, and none that has something newer" (
-  faults: Faults,
-  edits: [(u8, Bool, u8); 3],
-) {
-  var text = ""
-  for (name, is_deletion, missed_by) in edits {
-    office = pick(["london", "paris", "tokyo"], missed_by)
-    line = line_for(if is_deletion { :delete(name) } else { :add(name) }, 0, [])
-    text.add("down {office}\n{line}\nup {office}\n")
-  }
-
-  text.add("read-only tokyo\nrepair tokyo from paris\nup tokyo\nrepair tokyo from paris")
-  output = transcript(text, faults)
-  [first, second] =
-    output.lines().filter(line => line.starts_with("tokyo ")) else panic("two reports")
-  expect second
-    == if first == "tokyo didn't confirm the repair" { "tokyo now matches paris" } else { first }
-}
-
-test "a retired clause is only copied to an office that missed its deletion too" {
-  start = "offices a b c d e\ndown e\nadd fee Old.\ndown d\ndelete fee\nup d\nup e\n"
-  output = transcript("{start}repair e from d\nrepair a from d\ndown b\ndown c\nlookup fee")
-  expect output.contains("\ne now matches d\n> repair a from d\na has something newer than d\n")
-  expect output.contains("\nfee is absent at v2\n")
-}
-
-test "names that differ by case are different clauses" {
-  output = transcript("add Fee A\nadd fee b\ndelete Fee\nlookup Fee\nlookup fee\nlist")
-  expect output.contains("\n> lookup Fee\nFee is absent at v3\n")
-  expect output.contains("\n> lookup fee\nfee is live at v2: b\n")
-  expect output.contains("\n> list\n1 clause: fee\n")
-}
-
-test "an empty library is listed as empty" {
-  expect transcript(each("list", "add m x\ndelete m\nlist")).contains("> list\n0 clauses\n")
-}
-
-test "among five offices, all three that confirm are named, and the gap has its version" {
-  output = transcript("offices a b c d e\ndown b\ndown d\nadd m x\ndelete m\nlookup m")
-  expect output.contains("\nv1 (add m) is complete: a, c and e confirmed the entry\n")
-  expect output.contains("\nm is absent at v2\n")
-}
-
-test "a deleted name can't reappear in a table as another that differs by a direction mark" {
-  expect transcript(
-    "offices a\nadd fee Old.\nadd fee\u{200e} Other.\ndelete fee\nlist\nshow"
-  ) fails script.Invalid { line_number: 3, problem: :char_in_name('\u{200e}') }
-}
-
-// The words of a transcript at one office, in which one name is a clause, a wording and a gap's
-// end.
-fn words_about(office: Str, name: Str) -> List<Text> {
-  commands = [
-    "offices {office}",
-    "add {name} {name}",
-    "lookup {name}",
-    "list",
-    "show",
-    "delete {name}0",
-  ]
-  words_of(transcript(commands.join("\n")))
-}
-
-// Apart from padding, a transcript depends on a name only by printing it, exactly as it was typed.
-fn check_spelling(name: Str) {
-  office = name.replace("#", "-")  // An office's name can't have a #.
-  expect words_about(office, name) == words_about("OFFICE", "NAME").map(word => {
-    if word == "OFFICE" { office } else { word.replace("NAME", name) }
-  })
-}
-
-fn is_accepted(name: Str) -> Bool {
-  _ = script.parse("lookup {name}") catch _ { return false }
-  true
-}
-
-test "any name is refused, or else spelled as typed on every line" (text: Text) {
-  for name in text.words() {
-    if is_accepted(name) { check_spelling(name) }
-  }
-}
-
-// Generated text seldom has these, so each is tried at both ends of a name, and in the middle.
-test "one with characters that can't be seen is refused" {
-  for code in 0..=0x10ffff {
-    c = Char.of(u32(code)) else continue
-    is_unseen = c.is_unsafe_to_print() or unicode.category(c).label is "Cf" | "Zs"
-    if is_unseen and not "{c}".is_blank() { expect not is_accepted("{c}a{c}b{c}") }
-  }
-}
-
-test "every character that a name may have is printed as typed" {
-  var allowed = List<Text>()
-  for code in 0..=0x10ffff {
-    c = Char.of(u32(code)) else continue
-    if not c.is_space() and is_accepted("{c}") { allowed.push("{c}") }
-  }
-
-  // The hyphens keep neighbors from composing.
-  expect allowed.size > 150_000
-  for batch in allowed.chunks(100) { check_spelling(batch.join("-")) }
 }
