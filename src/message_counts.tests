@@ -1,11 +1,20 @@
 // The summary at the end of a transcript counts just the messages that the commands call for.
 import ./checkup { Goal }
-import ./helpers { transcript_of }
+import ./helpers { link_line, transcript_of }
 import ./network { Faults, Link }
 
 const offices: List<Text> = ["a", "b", "c", "d", "e", "f", "g"]
 
 type FewTimes = Size where it <= 6
+
+data Counts { delivered: Int, repeated: Int, lost: Int, held: Int }
+
+fn counts_after(text: Str, faults: Faults) -> Counts {
+  summary = copy transcript_of(text, faults).lines().last() else panic("there's a summary")
+  [delivered, repeated, lost, held] =
+    summary.words().filter_map(word => word.to_int()) else panic("a summary has four counts")
+  Counts { delivered, repeated, lost, held }
+}
 
 // Four of the seven offices are up and nothing is lost by chance, so each command asks every office
 // just once, and each request that arrives is answered.
@@ -16,7 +25,7 @@ test "the summary counts every request and reply of the run" (
   ends_with_outage: Bool,
 ) {
   var text = "offices {offices.join(" ")}\n"
-  for id, link in links { text.add("{link.name.replace("_", "-")} {offices[id]}\n") }
+  for id, link in links { text.add("{link_line(link, offices[id])}\n") }
 
   text.add("add m x\n".repeat(additions) + "lookup m\n".repeat(lookups))
   if ends_with_outage { text.add("down {offices[0]}\n") }
@@ -39,12 +48,6 @@ test "the summary counts every request and reply of the run" (
     == "messages: {2 * arrived} delivered, 0 repeated, {lost} lost, {held} still held"
 }
 
-// The delivered, repeated, lost and held messages.
-fn counts_after(text: Str, faults: Faults) -> List<Int> {
-  last = copy transcript_of(text, faults).lines().last() else panic("there's a summary")
-  last.words().filter_map(word => word.to_int())
-}
-
 // London and Paris are up to date, and Tokyo missed the one clause, so a listing takes two polls.
 test "a comparison or a repair sends a listing's messages, and each of its own just once" (
   seed: Int,
@@ -52,17 +55,17 @@ test "a comparison or a repair sends a listing's messages, and each of its own j
   goal: Goal,
   takes_all: Bool,
 ) {
-  start = "down tokyo\nadd m x\n{link.name.replace("_", "-")} tokyo\n"
+  start = "down tokyo\nadd m x\n{link_line(link, "tokyo")}\n"
   var counts = counts_after("{start}list", Faults { seed })
-  if takes_all { counts[0] += 4 }
+  if takes_all { counts.delivered += 4 }  // London and Paris are each asked, and reply.
   writes = Int(goal is :repair)
   match link {
-    :up => counts[0] += 2 + 2 * writes
-    :down => counts[2] += 1
-    :slow => counts[3] += 1
+    :up => counts.delivered += 2 + 2 * writes
+    :down => counts.lost += 1
+    :slow => counts.held += 1
     :read_only => {
-      counts[0] += 2
-      counts[2] += writes
+      counts.delivered += 2
+      counts.lost += writes
     }
   }
 
@@ -70,31 +73,33 @@ test "a comparison or a repair sends a listing's messages, and each of its own j
   expect counts_after(start + command, Faults { seed }) == counts
 }
 
-fn link_line(link: Link, office: Str) -> Text { "{link.name.replace("_", "-")} {office}\n" }
-
 // Tokyo is behind Paris, or ahead of it, or neither.
 test "a repair from another office sends each message once, and mending a link sends no more" {
   (source_link, link) = (each(Link.all), each(Link.all))
   outage = each("down tokyo", "down paris", "down london")
-  start = "{outage}\nadd m x\n" + link_line(source_link, "paris") + link_line(link, "tokyo")
+  start = "{outage}\nadd m x\n{link_line(source_link, "paris")}\n{link_line(link, "tokyo")}\n"
   var counts = counts_after(start, Faults {})
   for asked in [source_link, link] {
     match asked {
-      :up | :read_only => counts[0] += 2
-      :down => counts[2] += 1
-      :slow => counts[3] += 1
+      :up | :read_only => counts.delivered += 2
+      :down => counts.lost += 1
+      :slow => counts.held += 1
     }
 
     if asked is :down | :slow { break }
   }
 
   if source_link is :up | :read_only and outage != "down london" {
-    if link is :up { counts[0] += 2 }
-    if link is :read_only { counts[2] += 1 }
+    if link is :up { counts.delivered += 2 }
+    if link is :read_only { counts.lost += 1 }
   }
 
   repaired = "{start}repair tokyo from paris\n"
   expect counts_after(repaired, Faults {}) == counts
-  expect counts_after("{repaired}up paris\nup tokyo", Faults {})
-    == [counts[0] + 2 * counts[3], 0, counts[2], 0]
+  expect counts_after("{repaired}up paris\nup tokyo", Faults {}) == Counts {
+    delivered: counts.delivered + 2 * counts.held,
+    repeated: 0,
+    lost: counts.lost,
+    held: 0,
+  }
 }

@@ -1,10 +1,13 @@
 // Plays generated scripts, and judges each transcript by its text alone, against a plain map.
 import random
-import ./helpers { names, pick, transcript_of, words_of }
+import ./helpers { link_line, link_word, names, pick, transcript_of, words_of }
 import ./network { Link }
 
 const all_offices: List<Text> = ["oslo", "Oslo", "lima", "rome", "kyiv", "bern", "doha"]
-const link_words: List<Text> = ["up", "up", "down", "slow", "read-only"]
+
+// `up` is here twice to offset the three kinds of outage, so that more edits complete, and fewer
+// commands are just refused behind one that's in progress.
+const link_choices: List<Link> = [:up, :up, :down, :slow, :read_only]
 
 type OfficeCount = Size where 1 <= it <= 7
 type Rate = Int where 0 <= it <= 60
@@ -39,7 +42,7 @@ data Pending {
 
 type Model {
   offices: List<Text>,
-  links: Map<Text, Text>,
+  links: Map<Text, Link>,
   library: Library = Map.of(names, name => (name, Clause {})),
   gaps: Gaps = Map.of([""] + names, name => (name, 0)),
   edits: Int = 0,
@@ -52,10 +55,10 @@ fn Clause.cell(self) -> Text {
 }
 
 fn Model.is_majority(self, offices: [Text]) -> Bool { offices.size > @offices.size / 2 }
-fn Model.writable(self) -> List<Text> { @offices.filter(office => @links[office] == "up") }
+fn Model.writable(self) -> List<Text> { @offices.filter(office => @links[office] is :up) }
 
 fn Model.readable(self) -> List<Text> {
-  @offices.filter(office => @links[office] is "up" | "read-only")
+  @offices.filter(office => @links[office] is :up | :read_only)
 }
 
 fn in_words(offices: [Text]) -> Text {
@@ -79,7 +82,7 @@ fn Model.see_offices(edit self, lines: [Text]) {
   expect lines.size == @offices.size
   for at, office in @offices {
     words = words_of(lines[at])
-    expect words[0] == office and words[1] == @links[office]
+    expect words[0] == office and words[1] == link_word(@links[office])
     @directories[office] = words[2..]
   }
 }
@@ -344,7 +347,7 @@ fn line_for(action: Action, at: Int, offices: [Text]) -> Text {
     :delete(name) => "delete {pick(names, name)}"
     :lookup(name) => "lookup {pick(names, name)}"
     :list => "list"
-    :set_link(office, link) => "{pick(link_words, link)} {pick(offices, office)}"
+    :set_link(office, link) => link_line(pick(link_choices, link), pick(offices, office))
     :compare(none) => "compare"
     :compare(some(office)) => "compare {pick(offices, office)}"
     :repair(none) => "repair"
@@ -371,7 +374,7 @@ fn check_script(office_count: Size, faults: Faults, drawn: [Action]) {
 
   var model = Model {
     offices,
-    links: Map.of(offices, office => (office, "up")),
+    links: Map.of(offices, office => (office, Link.up)),
     directories: Map.of(offices, office => (office, words_of("(v0)"))),
   }
 
@@ -379,7 +382,7 @@ fn check_script(office_count: Size, faults: Faults, drawn: [Action]) {
     (block, shown) = (blocks[2 * at], blocks[2 * at + 1])
     expect block[0] == line_for(action, at, offices) and shown[0] == "show"
     if action is :set_link(office, link) {
-      model.links[pick(offices, office)] = pick(link_words, link)
+      model.links[pick(offices, office)] = pick(link_choices, link)
     }
 
     var predicted = copy model
@@ -424,7 +427,10 @@ test "so does a long one, with any number of offices" {
   var rng = random.new(office_count), actions = List<Action>()
   for _ in 0..480 {
     (first, second) = (u8(rng.below(256)), u8(rng.below(256)))
-    chosen: u8? = if second < 64 { none } else { first }
+
+    // A quarter of the comparisons and repairs name no office, so that both forms are tried.
+    takes_all = second < 256 / 4
+    chosen: u8? = if takes_all { none } else { first }
     kinds = [
       Action.add(first),
       :delete(first),
