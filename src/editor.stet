@@ -222,6 +222,8 @@ pub fn Editor.receive(edit self, version: Version, office: OfficeId, reply: Repl
     :gap(gap) => if job.receive_gap(office, gap) { :next_stage } else { :waiting }
     :stored => {
       if not job.receive_stored(office) { return :waiting }
+
+      // A job completes only once, so this copy costs no more than building the job did.
       finished = copy job
       @job = none
       @completed = version

@@ -62,7 +62,9 @@ pub fn play<E>(script: Script, faults: Faults, write: fn([u8]) fails E) {
 
   var simulation = Simulation.new(script.offices.size, faults)
   for step in script.steps {
-    // allow(lost-edit): this is the only simulation, and it ends with the run.
+    // A simulation holds a Job, so `Job is EditedInPlace` in editor.stet covers it too. That rule
+    // against copying makes the compiler warn of edits to a value that's never stored.
+    // allow(lost-edit): this simulation isn't a copy, and it ends with the run.
     print(["> {step.text}"] + run(edit simulation, step.command, script.offices), write)
   }
 
@@ -75,12 +77,14 @@ fn run(edit simulation: Simulation, command: Command, offices: [Text]) -> List<T
   claim is_true_report(result, command, offices, old simulation, simulation)
   claim simulation.is_idle()
 
+  if needs_edits_complete(command) and simulation.cluster.editor.job is some(in_progress) {
+    return [report.of_refusal(in_progress)]
+  }
+
   match command {
     :change(change) => {
-      completed = simulation.make_edit(change) catch _ {
-        return [report.of_refusal(simulation.cluster.editor.job else never)]
-      }
-
+      // This only fails behind an edit in progress, which was ruled out above.
+      completed = simulation.make_edit(change) catch _ { never }
       edit_status(completed, simulation, offices)
     }
     :set_link(office, link) => edit_status(simulation.set_link(office, link), simulation, offices)
@@ -88,19 +92,18 @@ fn run(edit simulation: Simulation, command: Command, offices: [Text]) -> List<T
     :show => report.of_offices(simulation, offices)
     :checkup(goal, chosen) => check_offices(edit simulation, goal, chosen, offices)
     :peer_repair(office, source) => {
-      if simulation.cluster.editor.job is some(in_progress) {
-        return [report.of_refusal(in_progress)]
-      }
-
-      [
-        report.of_peer_repair(
-          repair_from_peer(edit simulation, office, source),
-          office,
-          source,
-          offices,
-        ),
-      ]
+      repair = repair_from_peer(edit simulation, office, source)
+      [report.of_peer_repair(repair, office, source, offices)]
     }
+  }
+}
+
+// A write that's half done could mislead a deletion's search or a comparison, or be spread by a
+// repair. So these commands are refused while an edit is in progress.
+fn needs_edits_complete(command: Command) -> Bool {
+  match command {
+    :change(_) | :checkup(_, _) | :peer_repair(_, _) => true
+    :ask(_) | :set_link(_, _) | :show => false
   }
 }
 
@@ -112,10 +115,9 @@ fn check_offices(
   offices: [Text],
 ) -> List<Text> {
   proved require simulation.office_count() == offices.size, simulation.is_idle()
+  proved require simulation.cluster.editor.job is none
   claim is_true_report(result, :checkup(goal, chosen), offices, old simulation, simulation)
   claim simulation.is_idle()
-
-  if simulation.cluster.editor.job is some(in_progress) { return [report.of_refusal(in_progress)] }
 
   reading = simulation.ask(:listing)
   if reading.answer is none { return report.of_reading(reading, offices) }
