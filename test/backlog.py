@@ -1,7 +1,6 @@
 #!/usr/bin/env python3
 """Checks that commands stay quick while a slow office has a long backlog of messages."""
-import os
-import subprocess
+import program
 
 COUNT = 200_000
 SECONDS = 60  # A run takes a few at most, or minutes if each command goes through the backlog.
@@ -9,12 +8,9 @@ SECONDS = 60  # A run takes a few at most, or minutes if each command goes throu
 
 def check(commands):
     script = "slow tokyo\n" + "add m x\n" * COUNT + commands * COUNT + "up tokyo\n"
-    run = subprocess.run(
-        [os.environ["PROGRAM"]],
-        input=script, capture_output=True, text=True, check=True, timeout=SECONDS,
-    )
-    assert run.stdout.count(" is complete: ") == script.count("add ") + script.count("delete ")
-    assert run.stdout.endswith(" 0 still held\n"), commands
+    output = program.transcript(script, seconds=SECONDS)
+    assert output.count(" is complete: ") == script.count("add ") + script.count("delete ")
+    assert output.endswith(" 0 still held\n"), commands
 
 
 for link in ["down", "slow", "read-only"]:

@@ -1,25 +1,15 @@
 #!/usr/bin/env python3
 """Checks that ghosts take about as much memory between long wordings as between short ones."""
-import os
-import subprocess
+import program
 
 names = [f"c{number:05}" for number in range(20_000)]
-
-
-def peak_memory(script, faults):
-    with open("script", "w") as file:
-        file.write("\n".join(script))
-    run = subprocess.Popen([os.environ["PROGRAM"], "script", *faults], stdout=subprocess.DEVNULL)
-    _, status, usage = os.wait4(run.pid, 0)
-    assert status == 0, script[-1]
-    return usage.ru_maxrss
 
 
 def check(outage, commands, faults=()):
     rest = [f"add {name} x" for name in names] + ["repair", outage]
     rest += [f"delete {name}" for name in reversed(names)] + commands
     short, long = (
-        peak_memory([f"add a {wording}", f"add z {wording}"] + rest, faults)
+        program.peak_memory("\n".join([f"add a {wording}", f"add z {wording}"] + rest), faults)
         for wording in ["x", "x" * 10_000]
     )
     assert long < 1.2 * short, f"{outage}, {commands}, {faults}: {long} against {short}"

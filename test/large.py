@@ -1,10 +1,10 @@
 #!/usr/bin/env python3
 """Runs a long script with outages through the built program, and checks each answer by a dict."""
 import bisect
-import os
 import random
-import subprocess
 import sys
+
+import program
 
 EDITS = int(sys.argv[1]) if len(sys.argv) > 1 else 20_000
 OFFICES = ["a", "b", "c", "d", "e"]
@@ -64,18 +64,15 @@ for version in range(1, EDITS + 1):
     if version % (EDITS // 4) == 0:
         ask_for_listing()
 
-run = subprocess.run(
-    [os.environ["PROGRAM"], "--loss", "20", "--repeats", "20"],
-    input="\n".join(script), capture_output=True, text=True, check=True,
-)
-lines = run.stdout.splitlines()
+output = program.transcript("\n".join(script), ["--loss", "20", "--repeats", "20"])
+lines = output.splitlines()
 answers = [
     answer
     for command, answer in zip(lines, lines[1:])
     if command.startswith(("> lookup", "> list"))
 ]
 
-assert run.stdout.count(" is complete: ") == EDITS
+assert output.count(" is complete: ") == EDITS
 assert len(answers) == len(expected)
 for answer, wanted in zip(answers, expected):
     assert answer == wanted, f"got {answer[:200]!r}, but expected {wanted[:200]!r}"

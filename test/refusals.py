@@ -1,7 +1,6 @@
 #!/usr/bin/env python3
 """Checks that commands stay quick behind a half-done deletion that has passed many ghosts."""
-import os
-import subprocess
+import program
 
 HALF = 50_000
 SECONDS = 30  # A run takes about one, or minutes if each command goes through the deletion's polls.
@@ -15,12 +14,8 @@ title = f"v{3 * HALF + 1} (delete {stuck})"
 
 
 def check(command, report):
-    run = subprocess.run(
-        [os.environ["PROGRAM"]],
-        input="\n".join(start + [command] * HALF),
-        capture_output=True, text=True, check=True, timeout=SECONDS,
-    )
-    assert run.stdout.count(f"> {command}\n{report}") == HALF, command
+    output = program.transcript("\n".join(start + [command] * HALF), seconds=SECONDS)
+    assert output.count(f"> {command}\n{report}") == HALF, command
 
 
 for command in ["delete c000000", "add fee Pay.", "compare", "repair", "repair tokyo from paris"]:
