@@ -1,6 +1,4 @@
-fn entry_of(name: Str, version: Version) -> Entry {
-  Entry { name, wording: Frozen.of("on {name}"), version }
-}
+import ./helpers { entry_of }
 
 fn Directory.with_entries(names: [Str]) -> Directory {
   var directory = Directory.new()

@@ -1,8 +1,4 @@
-import ./directory { Version }
-
-fn entry_of(name: Str, version: Version) -> Entry {
-  Entry { name, wording: Frozen.of("on {name}"), version }
-}
+import ./helpers { entry_of }
 
 const whole_gap = Gap { below: none, version: 0, above: none }
 

@@ -1,8 +1,5 @@
-import ./directory { Directory, Entry, Version }
-
-fn entry_of(name: Str, version: Version) -> Entry {
-  Entry { name, wording: Frozen.of("on {name}"), version }
-}
+import ./directory { Directory }
+import ./helpers { entry_of }
 
 // After adding a, m and z, deleting m and adding q, at a different majority each time.
 fn directories() -> List<Directory> {
