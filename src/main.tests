@@ -12,13 +12,32 @@ fn with_tool(scene: fn()) {
   scenarios.run(main, autostart: false, files: [("script", "add m On m.\nlookup m\n")], scene)
 }
 
+fn expect_output(input: Str, output: Str) {
+  with_tool(() => {
+    expect run_command("", input: input) == CommandResult { stdout: output }
+  })
+}
+
+// The script is the commands that the transcript echoes, after any line that names the offices.
+fn expect_transcript(output: Str, first_line: Str = "") {
+  commands = output.lines().filter_map(line => line.strip_prefix("> "))
+  expect_output("{first_line}\n{commands.join("\n")}", "{output}\n")
+}
+
+fn expect_error(args: Str, input: Str, exit_code: u8, complaint: Str) {
+  with_tool(() => {
+    expect run_command(args, input: input)
+      == CommandResult { exit_code, stderr: "clauses: {complaint}\n" }
+  })
+}
+
+// The script has a mistake, so none of it is run.
+fn expect_mistake(input: Str, complaint: Str) { expect_error("", input, 1, complaint) }
+
 test "the examples print their transcripts" with scenarios {
   (input, output) =
     each((retirement, retirement_output), (half_done, half_done_output), (repair, repair_output))
-  with_tool(() => {
-    expect run_command("", input: input.utf8_lossy())
-      == CommandResult { stdout: output.utf8_lossy() }
-  })
+  expect_output(input.utf8_lossy(), output.utf8_lossy())
 }
 
 test "a bad network changes the traffic, but not the answers" (seed: u16) with scenarios {
@@ -42,21 +61,18 @@ test "each option reaches the network" with scenarios {
 }
 
 test "an edit that never completes is named at the end" with scenarios {
-  with_tool(() => {
-    expect run_command("", input: "offices a\nslow a\nadd m x").stdout == """
-      > slow a
-      > add m x
-      v1 (add m) is in progress: no office confirmed the entry
+  output = """
+    > slow a
+    > add m x
+    v1 (add m) is in progress: no office confirmed the entry
 
-      v1 (add m) is in progress: no office confirmed the entry
-      messages: 0 delivered, 0 repeated, 0 lost, 1 still held
-
-      """
-  })
+    v1 (add m) is in progress: no office confirmed the entry
+    messages: 0 delivered, 0 repeated, 0 lost, 1 still held
+    """
+  expect_transcript(output, first_line: "offices a")
 }
 
 test "the summary counts held messages, and not the offices that hold them" with scenarios {
-  input = "offices hq\nslow hq\nadd fee Pay in full.\nlookup fee\nlist\n"
   output = """
     > slow hq
     > add fee Pay in full.
@@ -68,31 +84,25 @@ test "the summary counts held messages, and not the offices that hold them" with
 
     v1 (add fee) is in progress: no office confirmed the entry
     messages: 0 delivered, 0 repeated, 0 lost, 3 still held
-
     """
-  with_tool(() => {
-    expect run_command("", input: input) == CommandResult { stdout: output }
-  })
+  expect_transcript(output, first_line: "offices hq")
 }
 
 test "control characters in a script don't reach the terminal" with scenarios {
   with_tool(() => {
     output = run_command("", input: "add m c\u{1b}d\nlookup m\nlist\nshow").stdout
     expect output.contains("m is live at v1: c\u{fffd}d") and not output.contains("\u{1b}")
-    expect run_command("", input: "add a\u{1b}b c")
-      == CommandResult { exit_code: 1, stderr: "clauses: line 1: a name can't contain U+001B\n" }
   })
+
+  expect_mistake("add a\u{1b}b c", "line 1: a name can't contain U+001B")
 }
 
 test "a mistake stops the run before any command" with scenarios {
-  with_tool(() => {
-    expect run_command("", input: "add m x\ndown rome")
-      == CommandResult { exit_code: 1, stderr: "clauses: line 2: there's no office called rome\n" }
-    expect run_command("x")
-      == CommandResult { exit_code: 2, stderr: "clauses: \"x\": no such file or folder\n" }
-    expect run_command("--loss 100")
-      == CommandResult { exit_code: 2, stderr: "clauses: --loss must be 0 to 99 (see --help)\n" }
-  })
+  expect_mistake("add m x\ndown rome", "line 2: there's no office called rome")
+}
+
+test "a missing file stops the run" with scenarios {
+  expect_error("x", "", exit_code: 2, complaint: "\"x\": no such file or folder")
 }
 
 test "a reader that goes away ends the tool with 141" with scenarios {
@@ -103,38 +113,31 @@ test "a reader that goes away ends the tool with 141" with scenarios {
   })
 }
 
-fn expect_refusal(input: Str, complaint: Str) {
-  with_tool(() => {
-    expect run_command("", input: input)
-      == CommandResult { exit_code: 1, stderr: "clauses: {complaint}\n" }
-  })
-}
-
 test "a name that isn't what it looks like stops the run" with scenarios {
-  expect_refusal(
+  expect_mistake(
     "add fee Pay in full.\ndelete fee\u{a0}\nlookup fee\n",
     "line 2: a name can't contain U+00A0",
   )
-  expect_refusal(
+  expect_mistake(
     "offices hq\u{200b} annex\nadd fee Pay in full.\n",
     "line 1: a name can't contain U+200B",
   )
-  expect_refusal(
+  expect_mistake(
     "add pr\u{e9}avis Trente jours.\ndelete pre\u{301}avis\nlist\n",
     "line 2: the name pre\u{301}avis isn't in Unicode's composed form (NFC)",
   )
 }
 
 test "a line break that isn't LF or CR LF stops the run" with scenarios {
-  expect_refusal(
+  expect_mistake(
     "add fee Pay in full.\rdelete fee\nlookup fee\n",
     "line 1: U+000D breaks the line, which may only end with LF or CR LF",
   )
-  expect_refusal(
+  expect_mistake(
     "add fee Pay in full.\n# Retire it.\u{b}delete fee\nlookup fee\n",
     "line 2: U+000B breaks the line, which may only end with LF or CR LF",
   )
-  expect_refusal(
+  expect_mistake(
     "# Retire it.\rdelete fee\r",
     "line 1: U+000D breaks the line, which may only end with LF or CR LF",
   )
@@ -154,9 +157,7 @@ test "wordings and comments may have what names may not" with scenarios {
     messages: 4 delivered, 0 repeated, 0 lost, 0 still held
 
     """
-  with_tool(() => {
-    expect run_command("", input: input) == CommandResult { stdout: output }
-  })
+  expect_output(input, output)
 }
 
 test "names may be in any alphabet, and letters that look alike make different ones"
@@ -178,18 +179,7 @@ test "names may be in any alphabet, and letters that look alike make different o
     messages: 8 delivered, 0 repeated, 0 lost, 0 still held
 
     """
-  with_tool(() => {
-    expect run_command("", input: input) == CommandResult { stdout: output }
-  })
-}
-
-// The script is the commands that the transcript echoes, after any line that names the offices.
-fn expect_transcript(output: Str, first_line: Str = "") {
-  commands = output.lines().filter_map(line => line.strip_prefix("> "))
-  with_tool(() => {
-    expect run_command("", input: "{first_line}\n{commands.join("\n")}")
-      == CommandResult { stdout: "{output}\n" }
-  })
+  expect_output(input, output)
 }
 
 test "offices are repaired in order, even when none of the majority has every edit" with scenarios {
@@ -346,8 +336,8 @@ test "a slow office's request is held with those of the listings" with scenarios
 }
 
 test "a repair takes one known office, or none" with scenarios {
-  expect_refusal("add fee Pay in full.\nrepair berlin\n", "line 2: there's no office called berlin")
-  expect_refusal(
+  expect_mistake("add fee Pay in full.\nrepair berlin\n", "line 2: there's no office called berlin")
+  expect_mistake(
     "compare london\nrepair\nrepair paris tokyo\n",
     "line 3: expected `repair [OFFICE [from OTHER]]`",
   )
@@ -501,23 +491,23 @@ test "an office called from is repaired, and copied, like any other" with scenar
 }
 
 test "a repair from another office takes two known ones that differ" with scenarios {
-  expect_refusal(
+  expect_mistake(
     "add fee Pay in full.\nrepair tokyo from tokyo\n",
     "line 2: tokyo can't be repaired from itself",
   )
-  expect_refusal(
+  expect_mistake(
     "repair tokyo from paris\nrepair tokyo from berlin\n",
     "line 2: there's no office called berlin",
   )
-  expect_refusal("repair tokyo to paris\n", "line 1: expected `repair [OFFICE [from OTHER]]`")
+  expect_mistake("repair tokyo to paris\n", "line 1: expected `repair [OFFICE [from OTHER]]`")
 }
 
 test "a comment after the offices stops the run" with scenarios {
-  expect_refusal(
+  expect_mistake(
     "offices london paris tokyo # the three main ones\ndown paris\ndown tokyo\nadd fee Pay.\n",
     "line 1: an office's name can't contain #",
   )
-  expect_refusal(
+  expect_mistake(
     "# Our offices\noffices london paris tokyo# london is the head office\nlist\n",
     "line 2: an office's name can't contain #",
   )
@@ -789,28 +779,24 @@ test "a wording is the rest of its line, with single spaces" with scenarios {
     messages: 8 delivered, 0 repeated, 0 lost, 0 still held
 
     """
-  with_tool(() => {
-    expect run_command("", input: input) == CommandResult { stdout: output }
-  })
+  expect_output(input, output)
 }
 
 test "a script with no commands has just a summary" with scenarios {
-  with_tool(() => {
-    expect run_command("", input: "# Nothing to do yet.\n\n")
-      == CommandResult { stdout: "\nmessages: 0 delivered, 0 repeated, 0 lost, 0 still held\n" }
-  })
+  expect_output(
+    "# Nothing to do yet.\n\n",
+    "\nmessages: 0 delivered, 0 repeated, 0 lost, 0 still held\n",
+  )
 }
 
 test "offices that are named after another command stop the run" with scenarios {
-  expect_refusal(
+  expect_mistake(
     "add fee Pay.\n\noffices oslo rome\n",
     "line 3: `offices` can only be the first command",
   )
 }
 
-test "a bad option stops even a valid script" with scenarios {
-  with_tool(() => {
-    expect run_command("--loss 100", input: "list\n")
-      == CommandResult { exit_code: 2, stderr: "clauses: --loss must be 0 to 99 (see --help)\n" }
-  })
+test "a bad option stops the run" with scenarios {
+  input = each("", "list\n")
+  expect_error("--loss 100", input, exit_code: 2, complaint: "--loss must be 0 to 99 (see --help)")
 }
