@@ -34,6 +34,8 @@ fn expect_error(args: Str, input: Str, exit_code: u8, complaint: Str) {
 // The script has a mistake, so none of it is run.
 fn expect_mistake(input: Str, complaint: Str) { expect_error("", input, 1, complaint) }
 
+// ---- The examples, the options and the exit codes ----
+
 test "the examples print their transcripts" with scenarios {
   (input, output) =
     each((retirement, retirement_output), (half_done, half_done_output), (repair, repair_output))
@@ -60,45 +62,9 @@ test "each option reaches the network" with scenarios {
   })
 }
 
-test "an edit that never completes is named at the end" with scenarios {
-  output = """
-    > slow a
-    > add m x
-    v1 (add m) is in progress: no office confirmed the entry
-
-    v1 (add m) is in progress: no office confirmed the entry
-    messages: 0 delivered, 0 repeated, 0 lost, 1 still held
-    """
-  expect_transcript(output, first_line: "offices a")
-}
-
-test "the summary counts held messages, and not the offices that hold them" with scenarios {
-  output = """
-    > slow hq
-    > add fee Pay in full.
-    v1 (add fee) is in progress: no office confirmed the entry
-    > lookup fee
-    no answer: no office replied, which isn't a majority of 1
-    > list
-    no answer: no office replied, which isn't a majority of 1
-
-    v1 (add fee) is in progress: no office confirmed the entry
-    messages: 0 delivered, 0 repeated, 0 lost, 3 still held
-    """
-  expect_transcript(output, first_line: "offices hq")
-}
-
-test "control characters in a script don't reach the terminal" with scenarios {
-  with_tool(() => {
-    output = run_command("", input: "add m c\u{1b}d\nlookup m\nlist\nshow").stdout
-    expect output.contains("m is live at v1: c\u{fffd}d") and not output.contains("\u{1b}")
-  })
-
-  expect_mistake("add a\u{1b}b c", "line 1: a name can't contain U+001B")
-}
-
-test "a mistake stops the run before any command" with scenarios {
-  expect_mistake("add m x\ndown rome", "line 2: there's no office called rome")
+test "a bad option stops the run" with scenarios {
+  input = each("", "list\n")
+  expect_error("--loss 100", input, exit_code: 2, complaint: "--loss must be 0 to 99 (see --help)")
 }
 
 test "a missing file stops the run" with scenarios {
@@ -113,19 +79,10 @@ test "a reader that goes away ends the tool with 141" with scenarios {
   })
 }
 
-test "a name that isn't what it looks like stops the run" with scenarios {
-  expect_mistake(
-    "add fee Pay in full.\ndelete fee\u{a0}\nlookup fee\n",
-    "line 2: a name can't contain U+00A0",
-  )
-  expect_mistake(
-    "offices hq\u{200b} annex\nadd fee Pay in full.\n",
-    "line 1: a name can't contain U+200B",
-  )
-  expect_mistake(
-    "add pr\u{e9}avis Trente jours.\ndelete pre\u{301}avis\nlist\n",
-    "line 2: the name pre\u{301}avis isn't in Unicode's composed form (NFC)",
-  )
+// ---- Mistakes in a script ----
+
+test "a mistake stops the run before any command" with scenarios {
+  expect_mistake("add m x\ndown rome", "line 2: there's no office called rome")
 }
 
 test "a line break that isn't LF or CR LF stops the run" with scenarios {
@@ -143,22 +100,60 @@ test "a line break that isn't LF or CR LF stops the run" with scenarios {
   )
 }
 
-test "wordings and comments may have what names may not" with scenarios {
-  input = "\u{feff}# Pasted\u{200b} from\u{a0}email\r\noffices zürich\r\n"
-    + "add §4-préavis 30\u{a0}jours de pre\u{301}avis.\r\n\tlookup\t§4-préavis \r\n"
-  output = """
-    > add §4-préavis 30\u{a0}jours de pre\u{301}avis.
-    v1 (add §4-préavis) is complete: zürich confirmed the entry
-    > lookup §4-préavis
-    §4-préavis is live at v1: 30\u{a0}jours de pre\u{301}avis.
-                        zürich
-      §4-préavis  live  entry v1
-
-    messages: 4 delivered, 0 repeated, 0 lost, 0 still held
-
-    """
-  expect_output(input, output)
+test "a name that isn't what it looks like stops the run" with scenarios {
+  expect_mistake(
+    "add fee Pay in full.\ndelete fee\u{a0}\nlookup fee\n",
+    "line 2: a name can't contain U+00A0",
+  )
+  expect_mistake(
+    "offices hq\u{200b} annex\nadd fee Pay in full.\n",
+    "line 1: a name can't contain U+200B",
+  )
+  expect_mistake(
+    "add pr\u{e9}avis Trente jours.\ndelete pre\u{301}avis\nlist\n",
+    "line 2: the name pre\u{301}avis isn't in Unicode's composed form (NFC)",
+  )
 }
+
+test "offices that are named after another command stop the run" with scenarios {
+  expect_mistake(
+    "add fee Pay.\n\noffices oslo rome\n",
+    "line 3: `offices` can only be the first command",
+  )
+}
+
+test "a comment after the offices stops the run" with scenarios {
+  expect_mistake(
+    "offices london paris tokyo # the three main ones\ndown paris\ndown tokyo\nadd fee Pay.\n",
+    "line 1: an office's name can't contain #",
+  )
+  expect_mistake(
+    "# Our offices\noffices london paris tokyo# london is the head office\nlist\n",
+    "line 2: an office's name can't contain #",
+  )
+}
+
+test "a repair takes one known office, or none" with scenarios {
+  expect_mistake("add fee Pay in full.\nrepair berlin\n", "line 2: there's no office called berlin")
+  expect_mistake(
+    "compare london\nrepair\nrepair paris tokyo\n",
+    "line 3: expected `repair [OFFICE [from OTHER]]`",
+  )
+}
+
+test "a repair from another office takes two known ones that differ" with scenarios {
+  expect_mistake(
+    "add fee Pay in full.\nrepair tokyo from tokyo\n",
+    "line 2: tokyo can't be repaired from itself",
+  )
+  expect_mistake(
+    "repair tokyo from paris\nrepair tokyo from berlin\n",
+    "line 2: there's no office called berlin",
+  )
+  expect_mistake("repair tokyo to paris\n", "line 1: expected `repair [OFFICE [from OTHER]]`")
+}
+
+// ---- Names and wordings ----
 
 test "names may be in any alphabet, and letters that look alike make different ones"
     with scenarios {
@@ -181,6 +176,326 @@ test "names may be in any alphabet, and letters that look alike make different o
     """
   expect_output(input, output)
 }
+
+test "a clause's name and its wording may contain #" with scenarios {
+  output = """
+    > add #4 Pay invoice # 12.
+    v1 (add #4) is complete: london confirmed the entry
+    > lookup #4
+    #4 is live at v1: Pay invoice # 12.
+                london
+      #4  live  entry v1
+
+    messages: 4 delivered, 0 repeated, 0 lost, 0 still held
+    """
+  expect_transcript(output, first_line: "offices london")
+}
+
+test "a wording is the rest of its line, with single spaces" with scenarios {
+  input = "offices hq\nadd late  fee\tPay\u{1b} now.   # note\nlookup late\nlist"
+  output = """
+    > add late fee Pay\u{fffd} now. # note
+    v1 (add late) is complete: hq confirmed the entry
+    > lookup late
+    late is live at v1: fee Pay\u{fffd} now. # note
+                  hq
+      late  live  entry v1
+    > list
+    1 clause: late
+                   hq
+      late   live  entry v1
+      (end)        gap v0
+
+    messages: 8 delivered, 0 repeated, 0 lost, 0 still held
+
+    """
+  expect_output(input, output)
+}
+
+test "wordings and comments may have what names may not" with scenarios {
+  input = "\u{feff}# Pasted\u{200b} from\u{a0}email\r\noffices zürich\r\n"
+    + "add §4-préavis 30\u{a0}jours de pre\u{301}avis.\r\n\tlookup\t§4-préavis \r\n"
+  output = """
+    > add §4-préavis 30\u{a0}jours de pre\u{301}avis.
+    v1 (add §4-préavis) is complete: zürich confirmed the entry
+    > lookup §4-préavis
+    §4-préavis is live at v1: 30\u{a0}jours de pre\u{301}avis.
+                        zürich
+      §4-préavis  live  entry v1
+
+    messages: 4 delivered, 0 repeated, 0 lost, 0 still held
+
+    """
+  expect_output(input, output)
+}
+
+test "control characters in a script don't reach the terminal" with scenarios {
+  with_tool(() => {
+    output = run_command("", input: "add m c\u{1b}d\nlookup m\nlist\nshow").stdout
+    expect output.contains("m is live at v1: c\u{fffd}d") and not output.contains("\u{1b}")
+  })
+
+  expect_mistake("add a\u{1b}b c", "line 1: a name can't contain U+001B")
+}
+
+// ---- Edits, lookups and listings ----
+
+test "a retired clause is left out of a listing, and is live once it's added again" with scenarios {
+  output = """
+    > down london
+    > add fee Pay.
+    v1 (add fee) is complete: paris and tokyo confirmed the entry
+    > add indemnity Old.
+    v2 (add indemnity) is complete: paris and tokyo confirmed the entry
+    > add Zone Europe.
+    v3 (add Zone) is complete: paris and tokyo confirmed the entry
+    > up london
+    > down tokyo
+    > delete indemnity
+    v4 (delete indemnity) is complete: london and paris confirmed a gap from fee to the end
+    the votes before it wrote:
+                       london  paris     tokyo
+      fee        live  gap v0  entry v1  -
+      indemnity  live  gap v0  entry v2  -
+      (end)            gap v0  gap v0    -
+    > up tokyo
+    > down paris
+    > list
+    2 clauses: Zone fee
+                         london    paris  tokyo
+      Zone       live    gap v0    -      entry v3
+      fee        live    entry v1  -      entry v1
+      indemnity  absent  gap v4    -      entry v2
+      (end)              gap v4    -      gap v0
+    > add indemnity New.
+    v5 (add indemnity) is complete: london and tokyo confirmed the entry
+    > up paris
+    > down london
+    > lookup indemnity
+    indemnity is live at v5: New.
+                       london  paris   tokyo
+      indemnity  live  -       gap v4  entry v5
+    > lookup venue
+    venue is absent at v4
+                     london  paris   tokyo
+      venue  absent  -       gap v4  gap v0
+
+    messages: 56 delivered, 0 repeated, 14 lost, 0 still held
+    """
+  expect_transcript(output)
+}
+
+test "half of four offices isn't a majority" with scenarios {
+  output = """
+    > down c
+    > down d
+    > delete fee
+    v1 (delete fee) is in progress: looking for neighbors, but a and b replied, which isn't a majority of 4
+    > list
+    no answer: a and b replied, which isn't a majority of 4
+    > up c
+    v1 (delete fee) is complete: a, b and c confirmed a gap from the start to the end
+    the votes before it wrote:
+                 a       b       c       d
+      (start)    gap v0  gap v0  gap v0  -
+      (end)      gap v0  gap v0  gap v0  -
+    fee was already absent
+    > list
+    0 clauses
+               a       b       c       d
+      (end)    gap v1  gap v1  gap v1  -
+
+    messages: 28 delivered, 0 repeated, 10 lost, 0 still held
+    """
+  expect_transcript(output, first_line: "offices a b c d")
+}
+
+// ---- An edit in progress ----
+
+test "while a deletion is in progress, a clause may be absent and then live" with scenarios {
+  output = """
+    > down tokyo
+    > add fee Pay.
+    v1 (add fee) is complete: london and paris confirmed the entry
+    > read-only paris
+    > delete fee
+    v2 (delete fee) is in progress: london confirmed a gap from the start to the end
+    > lookup fee
+    fee is absent at v2
+                   london  paris     tokyo
+      fee  absent  gap v2  entry v1  -
+    > read-only tokyo
+    v2 (delete fee) is in progress: london confirmed a gap from the start to the end
+    > down london
+    v2 (delete fee) is in progress: london confirmed a gap from the start to the end
+    > lookup fee
+    fee is live at v1: Pay.
+                 london  paris     tokyo
+      fee  live  -       entry v1  gap v0
+    > up paris
+    v2 (delete fee) is complete: london and paris confirmed a gap from the start to the end
+    the votes before it wrote:
+                     london    paris     tokyo
+      (start)        gap v0    gap v0    -
+      fee      live  entry v1  entry v1  -
+      (end)          gap v0    gap v0    -
+    > lookup fee
+    fee is absent at v2
+                   london  paris   tokyo
+      fee  absent  -       gap v2  gap v0
+
+    messages: 32 delivered, 0 repeated, 18 lost, 0 still held
+    """
+  expect_transcript(output)
+}
+
+test "an edit that never completes is named at the end" with scenarios {
+  output = """
+    > slow a
+    > add m x
+    v1 (add m) is in progress: no office confirmed the entry
+
+    v1 (add m) is in progress: no office confirmed the entry
+    messages: 0 delivered, 0 repeated, 0 lost, 1 still held
+    """
+  expect_transcript(output, first_line: "offices a")
+}
+
+test "edits are refused behind a deletion that has passed a ghost" with scenarios {
+  output = """
+    > down london
+    > add b Pay.
+    v1 (add b) is complete: paris and tokyo confirmed the entry
+    > up london
+    > down tokyo
+    > delete b
+    v2 (delete b) is complete: london and paris confirmed a gap from the start to the end
+    the votes before it wrote:
+                     london  paris     tokyo
+      (start)        gap v0  gap v0    -
+      b        live  gap v0  entry v1  -
+      (end)          gap v0  gap v0    -
+    > read-only tokyo
+    > down london
+    > delete a
+    v3 (delete a) is in progress: paris confirmed a gap from the start to the end
+    > delete b
+    refused: v3 (delete a) is still in progress
+    > add c Write.
+    refused: v3 (delete a) is still in progress
+
+    v3 (delete a) is in progress: paris confirmed a gap from the start to the end
+    messages: 34 delivered, 0 repeated, 10 lost, 0 still held
+    """
+  expect_transcript(output)
+}
+
+test "nothing is compared without a majority, or while an edit is in progress" with scenarios {
+  output = """
+    > down tokyo
+    > add fee Pay in full.
+    v1 (add fee) is complete: london and paris confirmed the entry
+    > down paris
+    > repair london
+    no answer: london replied, which isn't a majority of 3
+    > add notice Either side may give notice.
+    v2 (add notice) is in progress: london confirmed the entry
+    > compare london
+    refused: v2 (add notice) is still in progress
+    > repair
+    refused: v2 (add notice) is still in progress
+    > up tokyo
+    v2 (add notice) is complete: london and tokyo confirmed the entry
+    > compare tokyo
+    tokyo is behind v2: 1 missing, 0 outdated, 0 retired
+                    tokyo   majority
+      fee  missing  gap v0  entry v1
+
+    messages: 24 delivered, 0 repeated, 9 lost, 0 still held
+    """
+  expect_transcript(output)
+}
+
+test "no office is copied while an edit is in progress" with scenarios {
+  output = """
+    > down paris
+    > down tokyo
+    > add fee Pay in 30 days.
+    v1 (add fee) is in progress: london confirmed the entry
+    > repair tokyo from london
+    refused: v1 (add fee) is still in progress
+
+    v1 (add fee) is in progress: london confirmed the entry
+    messages: 2 delivered, 0 repeated, 2 lost, 0 still held
+    """
+  expect_transcript(output)
+}
+
+// ---- Slow links and the summary ----
+
+test "a script with no commands has just a summary" with scenarios {
+  expect_output(
+    "# Nothing to do yet.\n\n",
+    "\nmessages: 0 delivered, 0 repeated, 0 lost, 0 still held\n",
+  )
+}
+
+test "the summary counts held messages, and not the offices that hold them" with scenarios {
+  output = """
+    > slow hq
+    > add fee Pay in full.
+    v1 (add fee) is in progress: no office confirmed the entry
+    > lookup fee
+    no answer: no office replied, which isn't a majority of 1
+    > list
+    no answer: no office replied, which isn't a majority of 1
+
+    v1 (add fee) is in progress: no office confirmed the entry
+    messages: 0 delivered, 0 repeated, 0 lost, 3 still held
+    """
+  expect_transcript(output, first_line: "offices hq")
+}
+
+test "a slow link's messages arrive if it comes up, and are lost if it goes down" with scenarios {
+  input = "slow tokyo\nadd fee Pay.\nup tokyo\nslow paris\nadd notice Write.\ndown paris\nup paris\nshow\n"
+  output = """
+    > slow tokyo
+    > add fee Pay.
+    v1 (add fee) is complete: london and paris confirmed the entry
+    > up tokyo
+    > slow paris
+    > add notice Write.
+    v2 (add notice) is complete: london and tokyo confirmed the entry
+    > down paris
+    > up paris
+    > show
+      london  up  (v0) fee:v1 (v0) notice:v2 (v0)
+      paris   up  (v0) fee:v1 (v0)
+      tokyo   up  (v0) fee:v1 (v0) notice:v2 (v0)
+
+    messages: 10 delivered, 0 repeated, 1 lost, 0 still held
+
+    """
+  with_tool(() => {
+    write_file("scripts/slow.txt", input)
+    expect run_command("scripts/slow.txt") == CommandResult { stdout: output }
+  })
+}
+
+test "a slow office's request is held with those of the listings" with scenarios {
+  output = """
+    > slow tokyo
+    > repair london
+    london is up to date at v0
+    > compare tokyo
+    tokyo didn't reply
+
+    messages: 10 delivered, 0 repeated, 0 lost, 3 still held
+    """
+  expect_transcript(output)
+}
+
+// ---- Checkups, which compare with a majority and repair from it ----
 
 test "offices are repaired in order, even when none of the majority has every edit" with scenarios {
   output = """
@@ -296,52 +611,7 @@ test "an office that can't be repaired doesn't stop the others, and isn't repair
   expect_transcript(output, first_line: "offices rome oslo lima cairo bern")
 }
 
-test "nothing is compared without a majority, or while an edit is in progress" with scenarios {
-  output = """
-    > down tokyo
-    > add fee Pay in full.
-    v1 (add fee) is complete: london and paris confirmed the entry
-    > down paris
-    > repair london
-    no answer: london replied, which isn't a majority of 3
-    > add notice Either side may give notice.
-    v2 (add notice) is in progress: london confirmed the entry
-    > compare london
-    refused: v2 (add notice) is still in progress
-    > repair
-    refused: v2 (add notice) is still in progress
-    > up tokyo
-    v2 (add notice) is complete: london and tokyo confirmed the entry
-    > compare tokyo
-    tokyo is behind v2: 1 missing, 0 outdated, 0 retired
-                    tokyo   majority
-      fee  missing  gap v0  entry v1
-
-    messages: 24 delivered, 0 repeated, 9 lost, 0 still held
-    """
-  expect_transcript(output)
-}
-
-test "a slow office's request is held with those of the listings" with scenarios {
-  output = """
-    > slow tokyo
-    > repair london
-    london is up to date at v0
-    > compare tokyo
-    tokyo didn't reply
-
-    messages: 10 delivered, 0 repeated, 0 lost, 3 still held
-    """
-  expect_transcript(output)
-}
-
-test "a repair takes one known office, or none" with scenarios {
-  expect_mistake("add fee Pay in full.\nrepair berlin\n", "line 2: there's no office called berlin")
-  expect_mistake(
-    "compare london\nrepair\nrepair paris tokyo\n",
-    "line 3: expected `repair [OFFICE [from OTHER]]`",
-  )
-}
+// ---- Peer repairs ----
 
 test "an office is given another's entries, wordings and gaps" with scenarios {
   output = """
@@ -448,114 +718,6 @@ test "a repair from another office says which of the two failed, and isn't tried
   expect_transcript(output)
 }
 
-test "no office is copied while an edit is in progress" with scenarios {
-  output = """
-    > down paris
-    > down tokyo
-    > add fee Pay in 30 days.
-    v1 (add fee) is in progress: london confirmed the entry
-    > repair tokyo from london
-    refused: v1 (add fee) is still in progress
-
-    v1 (add fee) is in progress: london confirmed the entry
-    messages: 2 delivered, 0 repeated, 2 lost, 0 still held
-    """
-  expect_transcript(output)
-}
-
-test "an office called from is repaired, and copied, like any other" with scenarios {
-  output = """
-    > down from
-    > add fee Pay in 30 days.
-    v1 (add fee) is complete: paris and tokyo confirmed the entry
-    > delete fee
-    v2 (delete fee) is complete: paris and tokyo confirmed a gap from the start to the end
-    the votes before it wrote:
-                     from  paris     tokyo
-      (start)        -     gap v0    gap v0
-      fee      live  -     entry v1  entry v1
-      (end)          -     gap v0    gap v0
-    > up from
-    > repair from from paris
-    from now matches paris
-    > repair tokyo from from
-    tokyo already matches from
-    > show
-      from   up  (v2)
-      paris  up  (v2)
-      tokyo  up  (v2)
-
-    messages: 30 delivered, 0 repeated, 5 lost, 0 still held
-    """
-  expect_transcript(output, first_line: "offices from paris tokyo")
-}
-
-test "a repair from another office takes two known ones that differ" with scenarios {
-  expect_mistake(
-    "add fee Pay in full.\nrepair tokyo from tokyo\n",
-    "line 2: tokyo can't be repaired from itself",
-  )
-  expect_mistake(
-    "repair tokyo from paris\nrepair tokyo from berlin\n",
-    "line 2: there's no office called berlin",
-  )
-  expect_mistake("repair tokyo to paris\n", "line 1: expected `repair [OFFICE [from OTHER]]`")
-}
-
-test "a comment after the offices stops the run" with scenarios {
-  expect_mistake(
-    "offices london paris tokyo # the three main ones\ndown paris\ndown tokyo\nadd fee Pay.\n",
-    "line 1: an office's name can't contain #",
-  )
-  expect_mistake(
-    "# Our offices\noffices london paris tokyo# london is the head office\nlist\n",
-    "line 2: an office's name can't contain #",
-  )
-}
-
-test "a clause's name and its wording may contain #" with scenarios {
-  output = """
-    > add #4 Pay invoice # 12.
-    v1 (add #4) is complete: london confirmed the entry
-    > lookup #4
-    #4 is live at v1: Pay invoice # 12.
-                london
-      #4  live  entry v1
-
-    messages: 4 delivered, 0 repeated, 0 lost, 0 still held
-    """
-  expect_transcript(output, first_line: "offices london")
-}
-
-test "edits are refused behind a deletion that has passed a ghost" with scenarios {
-  output = """
-    > down london
-    > add b Pay.
-    v1 (add b) is complete: paris and tokyo confirmed the entry
-    > up london
-    > down tokyo
-    > delete b
-    v2 (delete b) is complete: london and paris confirmed a gap from the start to the end
-    the votes before it wrote:
-                     london  paris     tokyo
-      (start)        gap v0  gap v0    -
-      b        live  gap v0  entry v1  -
-      (end)          gap v0  gap v0    -
-    > read-only tokyo
-    > down london
-    > delete a
-    v3 (delete a) is in progress: paris confirmed a gap from the start to the end
-    > delete b
-    refused: v3 (delete a) is still in progress
-    > add c Write.
-    refused: v3 (delete a) is still in progress
-
-    v3 (delete a) is in progress: paris confirmed a gap from the start to the end
-    messages: 34 delivered, 0 repeated, 10 lost, 0 still held
-    """
-  expect_transcript(output)
-}
-
 test "a repair from an office that lacks an edit says so, even to a read-only one" with scenarios {
   output = """
     > down paris
@@ -628,175 +790,29 @@ test "a newer gap is something newer too" with scenarios {
   expect_transcript(output)
 }
 
-test "a retired clause is left out of a listing, and is live once it's added again" with scenarios {
+test "an office called from is repaired, and copied, like any other" with scenarios {
   output = """
-    > down london
-    > add fee Pay.
+    > down from
+    > add fee Pay in 30 days.
     v1 (add fee) is complete: paris and tokyo confirmed the entry
-    > add indemnity Old.
-    v2 (add indemnity) is complete: paris and tokyo confirmed the entry
-    > add Zone Europe.
-    v3 (add Zone) is complete: paris and tokyo confirmed the entry
-    > up london
-    > down tokyo
-    > delete indemnity
-    v4 (delete indemnity) is complete: london and paris confirmed a gap from fee to the end
-    the votes before it wrote:
-                       london  paris     tokyo
-      fee        live  gap v0  entry v1  -
-      indemnity  live  gap v0  entry v2  -
-      (end)            gap v0  gap v0    -
-    > up tokyo
-    > down paris
-    > list
-    2 clauses: Zone fee
-                         london    paris  tokyo
-      Zone       live    gap v0    -      entry v3
-      fee        live    entry v1  -      entry v1
-      indemnity  absent  gap v4    -      entry v2
-      (end)              gap v4    -      gap v0
-    > add indemnity New.
-    v5 (add indemnity) is complete: london and tokyo confirmed the entry
-    > up paris
-    > down london
-    > lookup indemnity
-    indemnity is live at v5: New.
-                       london  paris   tokyo
-      indemnity  live  -       gap v4  entry v5
-    > lookup venue
-    venue is absent at v4
-                     london  paris   tokyo
-      venue  absent  -       gap v4  gap v0
-
-    messages: 56 delivered, 0 repeated, 14 lost, 0 still held
-    """
-  expect_transcript(output)
-}
-
-test "while a deletion is in progress, a clause may be absent and then live" with scenarios {
-  output = """
-    > down tokyo
-    > add fee Pay.
-    v1 (add fee) is complete: london and paris confirmed the entry
-    > read-only paris
     > delete fee
-    v2 (delete fee) is in progress: london confirmed a gap from the start to the end
-    > lookup fee
-    fee is absent at v2
-                   london  paris     tokyo
-      fee  absent  gap v2  entry v1  -
-    > read-only tokyo
-    v2 (delete fee) is in progress: london confirmed a gap from the start to the end
-    > down london
-    v2 (delete fee) is in progress: london confirmed a gap from the start to the end
-    > lookup fee
-    fee is live at v1: Pay.
-                 london  paris     tokyo
-      fee  live  -       entry v1  gap v0
-    > up paris
-    v2 (delete fee) is complete: london and paris confirmed a gap from the start to the end
+    v2 (delete fee) is complete: paris and tokyo confirmed a gap from the start to the end
     the votes before it wrote:
-                     london    paris     tokyo
-      (start)        gap v0    gap v0    -
-      fee      live  entry v1  entry v1  -
-      (end)          gap v0    gap v0    -
-    > lookup fee
-    fee is absent at v2
-                   london  paris   tokyo
-      fee  absent  -       gap v2  gap v0
-
-    messages: 32 delivered, 0 repeated, 18 lost, 0 still held
-    """
-  expect_transcript(output)
-}
-
-test "half of four offices isn't a majority" with scenarios {
-  output = """
-    > down c
-    > down d
-    > delete fee
-    v1 (delete fee) is in progress: looking for neighbors, but a and b replied, which isn't a majority of 4
-    > list
-    no answer: a and b replied, which isn't a majority of 4
-    > up c
-    v1 (delete fee) is complete: a, b and c confirmed a gap from the start to the end
-    the votes before it wrote:
-                 a       b       c       d
-      (start)    gap v0  gap v0  gap v0  -
-      (end)      gap v0  gap v0  gap v0  -
-    fee was already absent
-    > list
-    0 clauses
-               a       b       c       d
-      (end)    gap v1  gap v1  gap v1  -
-
-    messages: 28 delivered, 0 repeated, 10 lost, 0 still held
-    """
-  expect_transcript(output, first_line: "offices a b c d")
-}
-
-test "a slow link's messages arrive if it comes up, and are lost if it goes down" with scenarios {
-  input = "slow tokyo\nadd fee Pay.\nup tokyo\nslow paris\nadd notice Write.\ndown paris\nup paris\nshow\n"
-  output = """
-    > slow tokyo
-    > add fee Pay.
-    v1 (add fee) is complete: london and paris confirmed the entry
-    > up tokyo
-    > slow paris
-    > add notice Write.
-    v2 (add notice) is complete: london and tokyo confirmed the entry
-    > down paris
-    > up paris
+                     from  paris     tokyo
+      (start)        -     gap v0    gap v0
+      fee      live  -     entry v1  entry v1
+      (end)          -     gap v0    gap v0
+    > up from
+    > repair from from paris
+    from now matches paris
+    > repair tokyo from from
+    tokyo already matches from
     > show
-      london  up  (v0) fee:v1 (v0) notice:v2 (v0)
-      paris   up  (v0) fee:v1 (v0)
-      tokyo   up  (v0) fee:v1 (v0) notice:v2 (v0)
+      from   up  (v2)
+      paris  up  (v2)
+      tokyo  up  (v2)
 
-    messages: 10 delivered, 0 repeated, 1 lost, 0 still held
-
+    messages: 30 delivered, 0 repeated, 5 lost, 0 still held
     """
-  with_tool(() => {
-    write_file("scripts/slow.txt", input)
-    expect run_command("scripts/slow.txt") == CommandResult { stdout: output }
-  })
-}
-
-test "a wording is the rest of its line, with single spaces" with scenarios {
-  input = "offices hq\nadd late  fee\tPay\u{1b} now.   # note\nlookup late\nlist"
-  output = """
-    > add late fee Pay\u{fffd} now. # note
-    v1 (add late) is complete: hq confirmed the entry
-    > lookup late
-    late is live at v1: fee Pay\u{fffd} now. # note
-                  hq
-      late  live  entry v1
-    > list
-    1 clause: late
-                   hq
-      late   live  entry v1
-      (end)        gap v0
-
-    messages: 8 delivered, 0 repeated, 0 lost, 0 still held
-
-    """
-  expect_output(input, output)
-}
-
-test "a script with no commands has just a summary" with scenarios {
-  expect_output(
-    "# Nothing to do yet.\n\n",
-    "\nmessages: 0 delivered, 0 repeated, 0 lost, 0 still held\n",
-  )
-}
-
-test "offices that are named after another command stop the run" with scenarios {
-  expect_mistake(
-    "add fee Pay.\n\noffices oslo rome\n",
-    "line 3: `offices` can only be the first command",
-  )
-}
-
-test "a bad option stops the run" with scenarios {
-  input = each("", "list\n")
-  expect_error("--loss 100", input, exit_code: 2, complaint: "--loss must be 0 to 99 (see --help)")
+  expect_transcript(output, first_line: "offices from paris tokyo")
 }
