@@ -66,6 +66,11 @@ test complaint {
   "offices a\noffices b"         => "line 2: `offices` can only be the first command"
 }
 
+test "each command on a link takes one office" {
+  verb = each("up", "down", "slow", "read-only")
+  expect complaint(verb) == "line 1: expected `{verb} OFFICE`"
+}
+
 test "a repair from another office takes two different ones, around the word from" {
   usage = "expected `repair [OFFICE [from OTHER]]`"
   (line, reason) = each(
@@ -100,19 +105,24 @@ test "no word of a comment becomes an office, wherever the comment starts" (comm
 const naming_lines: List<Text> = [
   "offices NAME b",
   "offices b NAME",
+  "add NAME",
   "add NAME x",
   "delete NAME",
+  "delete NAME now",
   "lookup NAME",
+  "lookup NAME now",
   "compare NAME",
   "compare NAME paris",
   "repair NAME",
   "repair NAME paris",
+  "repair NAME from",
   "repair NAME from paris",
   "repair NAME from \u{200b}",
   "repair paris from NAME",
   "repair berlin from NAME",
   "repair paris from NAME now",
   "up NAME",
+  "up NAME now",
   "down NAME",
   "slow NAME",
   "read-only NAME",
@@ -132,6 +142,19 @@ test "a name is held to the same rules in every command" {
     ("q\u{307}\u{323}", "the name q\u{307}\u{323} isn't in Unicode's composed form (NFC)"),
   )
   expect complaint("# note\n{line.replace("NAME", name)}\nnonsense") == "line 2: {reason}"
+}
+
+test "a word that's out of place isn't held to the rules on names" {
+  (line, form) = each(
+    ("list", "list"),
+    ("show", "show"),
+    ("delete fee", "delete NAME"),
+    ("slow berlin", "slow OFFICE"),
+    ("compare tokyo from", "compare [OFFICE]"),
+    ("repair tokyo to", "repair [OFFICE [from OTHER]]"),
+    ("repair berlin from rome", "repair [OFFICE [from OTHER]]"),
+  )
+  expect complaint("{line} \u{a0}") == "line 1: expected `{form}`"
 }
 
 // The name that a script retires, if it's accepted.
