@@ -143,42 +143,64 @@ fn parse_command(verb: Str, operands: [Text], offices: [Text]) -> Command {
     if spells([verb] + operands, meant, offices) { succeeds }
   }
 
-  // The name comes first, since a no-break space in it can make a word seem to be missing.
-  takes_name =
-    verb is "add" | "delete" | "lookup" | "compare" | "repair" or link_named(verb) is not none
-  if takes_name and operands.first() is some(name) { check_name(name) }
-  if verb == "repair" and operands is [_, "from", source, ..] { check_name(source) }
-
-  if link_named(verb) is some(link) {
-    [name] = operands else fail Problem.usage("{verb} OFFICE")
-    return :set_link(office_named(name, offices), link)
-  }
-
-  match (verb, operands) {
-    ("add", [name, _, ..]) => :change(:add(name, operands[1..].join(" ")))
-    ("add", _) => fail Problem.usage("add NAME WORDING")
-    ("delete", [name]) => :change(:delete(name))
-    ("lookup", [name]) => :ask(:lookup(name))
-    ("delete" | "lookup", _) => fail Problem.usage("{verb} NAME")
-    ("list", []) => :ask(:listing)
-    ("show", []) => :show
-    ("list" | "show", _) => fail Problem.usage(verb)
-    ("compare", []) => :checkup(:compare, none)
-    ("compare", [name]) => :checkup(:compare, office_named(name, offices))
-    ("compare", _) => fail Problem.usage("compare [OFFICE]")
-    ("repair", []) => :checkup(:repair, none)
-    ("repair", [name]) => :checkup(:repair, office_named(name, offices))
-    ("repair", [name, "from", other]) => {
-      (office, source) = (office_named(name, offices), office_named(other, offices))
-      if name == other { fail Problem.own_source(name) }
-      :peer_repair(office, source)
-    }
-    ("repair", _) => fail Problem.usage("repair [OFFICE [from OTHER]]")
+  match verb {
+    "add" => parse_add(operands)
+    "delete" => :change(:delete(one_name(operands, "delete NAME")))
+    "lookup" => :ask(:lookup(one_name(operands, "lookup NAME")))
+    "list" => if operands.is_empty() { :ask(:listing) } else { fail Problem.usage("list") }
+    "show" => if operands.is_empty() { :show } else { fail Problem.usage("show") }
+    "compare" => :checkup(:compare, optional_office(operands, "compare [OFFICE]", offices))
+    "repair" => parse_repair(operands, offices)
+    "up" => :set_link(one_office(operands, "up OFFICE", offices), :up)
+    "down" => :set_link(one_office(operands, "down OFFICE", offices), :down)
+    "slow" => :set_link(one_office(operands, "slow OFFICE", offices), :slow)
+    "read-only" => :set_link(one_office(operands, "read-only OFFICE", offices), :read_only)
     else => fail Problem.unknown_command(verb)
   }
 }
 
-fn office_named(name: Text, offices: [Text]) -> OfficeId {
+fn parse_add(operands: [Text]) -> Command {
+  form = "add NAME WORDING"
+  name = first_name(operands, form)
+  if operands.size == 1 { fail Problem.usage(form) }
+  :change(:add(name, operands[1..].join(" ")))
+}
+
+fn parse_repair(operands: [Text], offices: [Text]) -> Command {
+  form = "repair [OFFICE [from OTHER]]"
+  if operands is not [_, "from", ..] {
+    return :checkup(:repair, optional_office(operands, form, offices))
+  }
+
+  (name, other) = (first_name(operands, form), one_name(operands[2..], form))
+  (office, source) = (office_named(name, offices), office_named(other, offices))
+  if name == other { fail Problem.own_source(name) }
+  :peer_repair(office, source)
+}
+
+// A name is checked before the words after it are counted, since a no-break space in it can make a
+// word seem to be missing. `form` is the usage to report if there are too few or too many.
+fn first_name(words: [Text], form: Str) -> Str {
+  [name, ..] = words else fail Problem.usage(form)
+  check_name(name)
+  name
+}
+
+fn one_name(words: [Text], form: Str) -> Str {
+  name = first_name(words, form)
+  if words.size > 1 { fail Problem.usage(form) }
+  name
+}
+
+fn one_office(words: [Text], form: Str, offices: [Text]) -> OfficeId {
+  office_named(one_name(words, form), offices)
+}
+
+fn optional_office(words: [Text], form: Str, offices: [Text]) -> OfficeId? {
+  if words.is_empty() { none } else { one_office(words, form, offices) }
+}
+
+fn office_named(name: Str, offices: [Text]) -> OfficeId {
   offices.find(name) else fail Problem.unknown_office(name)
 }
 
@@ -197,12 +219,4 @@ fn is_visible(c: Char) -> Bool {
   claim result == is_name_char(c)
 
   unicode.is_printable(c) and c != ' ' and not unicode.is_default_ignorable(c)
-}
-
-table link_named(verb: Str) -> Link? {
-  "up"        => :up
-  "down"      => :down
-  "slow"      => :slow
-  "read-only" => :read_only
-  else        => none
 }
