@@ -1,6 +1,8 @@
 // These tests run the real main on a simulated machine.
 import server/scenarios { CommandResult, run_command, start_command, write_file }
 
+const ghost: [u8] = embed "../examples/ghost.txt"
+const ghost_output: [u8] = embed "../examples/ghost.out"
 const retirement: [u8] = embed "../examples/retirement.txt"
 const retirement_output: [u8] = embed "../examples/retirement.out"
 const half_done: [u8] = embed "../examples/half-done.txt"
@@ -37,8 +39,12 @@ fn expect_mistake(input: Str, complaint: Str) { expect_error("", input, 1, compl
 // ---- The examples, the options and the exit codes ----
 
 test "the examples print their transcripts" with scenarios {
-  (input, output) =
-    each((retirement, retirement_output), (half_done, half_done_output), (repair, repair_output))
+  (input, output) = each(
+    (ghost, ghost_output),
+    (retirement, retirement_output),
+    (half_done, half_done_output),
+    (repair, repair_output),
+  )
   expect_output(input.utf8_lossy(), output.utf8_lossy())
 }
 
