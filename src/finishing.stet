@@ -1,4 +1,4 @@
-// Rule 6, stated as a run. The program never calls this, and it's here for its claims.
+// Rule 6 of NOTES.md, stated as a run. The program never calls this, and it's here for its claims.
 import ./cluster { Cluster }
 import ./messages { Client }
 import ./proofs/progress { a_busy_client_has_someone_to_ask, is_most }
